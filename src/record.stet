@@ -1,0 +1,83 @@
+// The current meter's readings.
+import time
+import ./bearing { Bearing, Vector }
+import ./sheet { Invalid }
+
+// The fastest tides run at about 10 m/s. This limit is only meant to catch a logger's code for a
+// missing value, such as 99 or 9999, whose cube would decide the turbine's heading by itself.
+const max_speed = 50.0
+
+pub type Speed = F64 where 0.0 <= it <= max_speed
+
+pub data Reading { time: Moment, speed: Speed, toward: Bearing }
+
+pub fn Reading.velocity(self) -> Vector { @toward.unit().scale(@speed) }
+
+// What a file's directions mean: where the water is going, or where it comes from, as for wind.
+pub type Convention = toward | from
+
+fn Convention.destination(self, direction: Bearing) -> Bearing {
+  claim result.angle_to(direction) == if self is :from { 1800 } else { 0 }
+
+  match self {
+    :toward => direction
+    :from => direction.opposite()
+  }
+}
+
+// Readings in order of time, no two of which were taken at once.
+pub type Record { pub readonly readings: List<Reading> } where readings.size >= 2
+
+pub fn Record.new(take readings: List<Reading>) -> Record {
+  claim if succeeds { is_permutation(result.readings, old readings) }
+
+  if readings.size < 2 {
+    fail Invalid { message: "a record needs at least two readings" }
+  }
+
+  readings.sort_by(reading => reading.time)
+  for i in 1..readings.size {
+    if readings[i - 1].time == readings[i].time {
+      fail Invalid { message: "two readings have the time {time.Timestamp.of(readings[i].time)}" }
+    }
+  }
+
+  Record { readings }
+}
+
+pub fn Record.start(self) -> Moment { @readings[0].time }
+pub fn Record.end(self) -> Moment { @readings[@readings.size - 1].time }
+pub fn Record.length(self) -> Duration { @end() - @start() }
+
+// Returns the time from each reading to the next.
+pub fn Record.steps(self) -> List<Duration> {
+  List.filled_by(@readings.size - 1, i => @readings[i + 1].time - @readings[i].time)
+}
+
+// Returns the median step, which gaps in the record don't disturb.
+pub fn Record.usual_step(self) -> Duration {
+  steps = @steps().sorted()
+  steps[(steps.size - 1) / 2]
+}
+
+// Loggers often leave out the offset, which is then UTC, and the seconds.
+fn parse_time(text: Str) -> Moment? {
+  time.parse(text) else time.parse("{text}Z") else time.parse("{text}:00Z")
+}
+
+fn parse_speed(text: Str) -> Speed? { Speed.of(try text.to_float()) }
+
+pub fn parse(text: Str, convention: Convention) -> Record {
+  var readings = List<Reading>()
+  sheet.each_row(text, ["time", "speed", "direction"], (line, cells) => {
+    taken = parse_time(cells[0])
+      else fail Invalid.at(line, "the time must look like 2026-03-01T14:30:00Z")
+    speed = parse_speed(cells[1])
+      else fail Invalid.at(line, "the speed must be from 0 to {max_speed} metres a second")
+    direction = Bearing.read(cells[2])
+      else fail Invalid.at(line, "the direction must be from 0 to 360 degrees")
+    readings.push(Reading { time: taken, speed, toward: convention.destination(direction) })
+  })
+
+  Record(readings)
+}

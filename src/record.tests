@@ -1,0 +1,48 @@
+const first_rows = "time,speed,direction\n2026-03-01T00:00:00Z,1.5,70\n"
+
+test "columns are found by name, and readings are put in order of time" {
+  text = "Direction, depth, Time, Speed\r\n250, 9, 2026-03-01 00:20, 2\r\n"
+    + "70.5, 9, 2026-03-01T01:00:00+01:00, 1\r\n360, 9, 2026-03-01 05:00:00, 0\r\n"
+  parsed = parse(text, :toward)
+  expect parsed.readings.map(reading => "{reading.speed} {reading.toward}").join(", ")
+    == "1 070.5°, 2 250.0°, 0 000.0°"
+  expect parsed.length() == 5h
+  expect parsed.usual_step() == 20m
+}
+
+test "water that comes from the west goes east" {
+  reading = parse("{first_rows}2026-03-01T00:10:00Z,2,270", :from).readings[1]
+  expect "{reading.toward}" == "090.0°"
+  expect reading.velocity().x == 2.0
+}
+
+test "a missing or impossible value is refused, and not skipped" {
+  bad = each("", "NaN", "inf", "-1", "999", "1e400")
+  expect parse("{first_rows}{bad},1,70", :toward) fails Invalid {
+    message: "line 3: the time must look like 2026-03-01T14:30:00Z",
+  }
+
+  expect parse("{first_rows}2026-03-01 00:10,{bad},70", :toward) fails Invalid {
+    message: "line 3: the speed must be from 0 to 50 metres a second",
+  }
+
+  expect parse("{first_rows}2026-03-01 00:10,1,{bad}", :toward) fails Invalid {
+    message: "line 3: the direction must be from 0 to 360 degrees",
+  }
+}
+
+test "a file that isn't one meter's record is refused" {
+  expect parse(first_rows, :toward) fails Invalid {
+    message: "a record needs at least two readings",
+  }
+
+  expect parse("{first_rows}2026-03-01T02:00:00+02:00,1,70", :toward) fails Invalid {
+    message: "two readings have the time 2026-03-01T00:00:00Z",
+  }
+
+  expect parse("time,speed\n", :toward) fails Invalid {
+    message: "the first row must name a column \"direction\"",
+  }
+
+  expect parse(each("", "{first_rows}2026-03-01 00:10,1"), :toward) fails Invalid { .. }
+}

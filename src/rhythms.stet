@@ -1,0 +1,114 @@
+// The list of tidal rhythms, and the choice of those that a record can tell apart.
+import ./sheet { Invalid }
+
+pub type Period = Duration where it > 0s
+
+pub data Rhythm { name: Text, period: Period }
+
+fn parse_period(hours: Str) -> Period? {
+  Period.of(try Duration.from_float_seconds(3600.0 * (try hours.to_float())))
+}
+
+pub fn parse(text: Str) -> List<Rhythm> {
+  var listed = List<Rhythm>()
+  sheet.each_row(text, ["name", "hours"], (line, cells) => {
+    name = cells[0]
+    if name.is_empty() { fail Invalid.at(line, "the rhythm needs a name") }
+    if listed.any(other => other.name == name) { fail Invalid.at(line, "{name} is listed twice") }
+
+    period = parse_period(cells[1])
+      else fail Invalid.at(line, "the period must be a positive number of hours")
+    listed.push(Rhythm { name, period })
+  })
+
+  if listed.is_empty() { fail Invalid { message: "no rhythms are listed" } }
+
+  listed
+}
+
+// The Rayleigh criterion: over the record, the faster rhythm gains a whole cycle on the slower.
+// This is length / fast >= length / slow + 1, multiplied out so that nothing is rounded.
+pub spec fn gains_a_cycle(a: Period, b: Period, length: Duration) -> Bool {
+  fast = min(a.micros(), b.micros())
+  slow = max(a.micros(), b.micros())
+  length.micros() * slow >= length.micros() * fast + fast * slow
+}
+
+fn can_separate(a: Period, b: Period, length: Duration) -> Bool {
+  claim result == gains_a_cycle(a, b, length)
+
+  difference = (a.micros() - b.micros()).abs()
+  i128(length.micros()) * i128(difference) >= i128(a.micros()) * i128(b.micros())
+}
+
+// Returns the length of record that would separate two periods, or none if they're the same.
+pub fn days_to_separate(a: Period, b: Period) -> F64? {
+  if a == b { return none }
+  a.float_seconds() * b.float_seconds() / (a - b).abs().float_seconds() / 86_400.0
+}
+
+pub type Reason =
+  | too_slow           // It doesn't complete a cycle, so it looks like the steady flow.
+  | too_fast           // It has two readings or fewer in a cycle.
+  | too_close(Rhythm)  // This one was kept in its place.
+  | hidden             // The times of the readings happen to confuse it with what was kept.
+
+pub data Dropped { rhythm: Rhythm, reason: Reason }
+pub data Choice { kept: List<Rhythm>, dropped: List<Dropped> }
+
+// How long a record is, and the usual time between its readings.
+pub data Sampling { length: Duration, step: Duration }
+
+pub spec fn are_separate(kept: [Rhythm], length: Duration) -> Bool {
+  every j in 0..kept.size {
+    every i in 0..j { gains_a_cycle(kept[i].period, kept[j].period, length) }
+  }
+}
+
+// Keeps each rhythm that can be told from those kept before it. `can_fit` says whether the times of
+// the readings are enough for a set of rhythms, which the length alone can't if there are gaps.
+pub fn choose(listed: [Rhythm], sampling: Sampling, can_fit: fn([Rhythm]) -> Bool) -> Choice {
+  claim are_separate(result.kept, sampling.length)
+
+  // No rhythm goes missing, and none is made up.
+  claim result.kept.size + result.dropped.size == listed.size
+  claim every rhythm in listed {
+    result.kept.has(rhythm) or any drop in result.dropped { drop.rhythm == rhythm }
+  }
+
+  claim every drop in result.dropped { is_fair(drop, result.kept, sampling) }
+
+  var kept = List<Rhythm>(), dropped = List<Dropped>()
+  for rhythm in listed {
+    if objection(rhythm, kept, sampling) is some(reason) {
+      dropped.push(Dropped { rhythm, reason })
+    } else if can_fit((copy kept) + [rhythm]) {
+      kept.push(rhythm)
+    } else {
+      dropped.push(Dropped { rhythm, reason: :hidden })
+    }
+  }
+
+  Choice { kept, dropped }
+}
+
+fn objection(rhythm: Rhythm, kept: [Rhythm], sampling: Sampling) -> Reason? {
+  if rhythm.period > sampling.length { return :too_slow }
+  if rhythm.period <= sampling.step * 2 { return :too_fast }
+
+  :too_close(
+    try kept.first_where(other => not can_separate(other.period, rhythm.period, sampling.length))
+  )
+}
+
+// Whether the reason that the user is given is true. Only `can_fit` knows that of `:hidden`.
+spec fn is_fair(drop: Dropped, kept: [Rhythm], sampling: Sampling) -> Bool {
+  period = drop.rhythm.period
+  match drop.reason {
+    :too_slow => period > sampling.length
+    :too_fast => period.micros() <= 2 * sampling.step.micros()
+    :too_close(rival) =>
+      kept.has(rival) and not gains_a_cycle(rival.period, period, sampling.length)
+    :hidden => true
+  }
+}

@@ -1,0 +1,48 @@
+fn names_kept(rows: Str, length: Duration) -> Text {
+  choice = choose(parse("name,hours\n{rows}"), Sampling { length, step: 10m }, _ => true)
+  choice.kept.map(rhythm => rhythm.name).join(" ")
+}
+
+test "M2 and S2 take 14.8 days to separate, and until then the first listed is kept" {
+  expect names_kept("M2,12.4206\nS2,12", 24h * 15) == "M2 S2"
+  expect names_kept("M2,12.4206\nS2,12", 24h * 14) == "M2"
+  expect names_kept("S2,12\nM2,12.4206", 24h * 14) == "S2"
+}
+
+test "gaining exactly one cycle is enough" {
+  expect names_kept("A,12\nB,13", 156h) == "A B"
+  expect names_kept("A,12\nB,13", 156h - 1us) == "A"
+  expect days_to_separate(12h, 13h) == 6.5
+}
+
+test "no record separates two names for one period" {
+  expect names_kept("A,12\nB,12", 24h * 1_000_000) == "A"
+  expect days_to_separate(12h, 12h) is none
+}
+
+test "a dropped rhythm doesn't push out its other neighbour" {
+  expect names_kept("A,12\nB,12.5\nC,13", 156h) == "A C"
+
+  listed = parse("name,hours\nA,12\nB,12.5")
+  choice = choose(listed, Sampling { length: 156h, step: 10m }, trial => not trial.has(listed[0]))
+  expect choice
+    == Choice { kept: [listed[1]], dropped: [Dropped { rhythm: listed[0], reason: :hidden }] }
+}
+
+test "a rhythm needs a whole cycle, and more than two readings in each" {
+  listed = parse("name,hours\nslow,100.1\nslowest kept,100\nfast,2\nfastest kept,2.1")
+  choice = choose(listed, Sampling { length: 100h, step: 1h }, _ => true)
+  expect choice.kept == [listed[1], listed[3]]
+  expect choice.dropped.map(drop => drop.reason) == [:too_slow, :too_fast]
+}
+
+test "a list with a mistake is refused" {
+  hours = each("0", "-12", "", "NaN", "1e300", "1e-300")
+  expect parse("name,hours\nM2,{hours}") fails Invalid {
+    message: "line 2: the period must be a positive number of hours",
+  }
+
+  expect parse("name,hours\nM2,12\nM2,6") fails Invalid { message: "line 3: M2 is listed twice" }
+  expect parse("name,hours\n ,12") fails Invalid { message: "line 2: the rhythm needs a name" }
+  expect parse("name,hours\n") fails Invalid { message: "no rhythms are listed" }
+}

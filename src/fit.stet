@@ -1,0 +1,31 @@
+// Separates a record into a steady flow and tidal rhythms.
+import ./bearing { Vector }
+import ./ellipse { Ellipse }
+import ./least_squares { Equations }
+import ./record { Record }
+import ./rhythms { Dropped, Rhythm, Sampling }
+
+pub data Fitted { rhythm: Rhythm, ellipse: Ellipse }
+pub data Fit { steady: Vector, fitted: List<Fitted>, dropped: List<Dropped> }
+
+pub fn Fit.new(measured: Record, listed: [Rhythm]) -> Fit {
+  // Two rhythms too close to separate in this record are never both fitted.
+  claim rhythms.are_separate(result.fitted.map(one => one.rhythm), measured.length())
+
+  // Each listed rhythm is either fitted or dropped.
+  claim result.fitted.size + result.dropped.size == listed.size
+  claim every rhythm in listed {
+    result.fitted.map(one => one.rhythm).has(rhythm)
+      or any drop in result.dropped { drop.rhythm == rhythm }
+  }
+
+  equations = Equations(measured, listed)
+  sampling = Sampling { length: measured.length(), step: measured.usual_step() }
+  choice = rhythms.choose(listed, sampling, trial => equations.solve(trial) is not none)
+  solution = equations.solve(choice.kept) else panic("what was kept has been solved before")
+  fitted = List.filled_by(choice.kept.size, k => {
+    Fitted { rhythm: choice.kept[k], ellipse: solution.ellipses[k] }
+  })
+
+  Fit { steady: solution.steady, fitted, dropped: choice.dropped }
+}

@@ -1,0 +1,70 @@
+import math { tau }
+import random
+import vectors { vec2 }
+import ./samples { half_hours, measure }
+
+const m2 = Rhythm { name: "M2", period: 44_712s }  // 12.42 hours
+const s2 = Rhythm { name: "S2", period: 12h }
+
+// M2 runs east and west and turns anticlockwise. S2 runs north and south and turns clockwise.
+fn tide(hours: F64) -> Vector {
+  moon = tau * hours / 12.42 - 1.0
+  sun = tau * hours / 12.0 + 2.0
+  vec2(0.2 + 2.0 * moon.cos() + 0.1 * sun.sin(), -0.1 + 0.5 * moon.sin() + 0.7 * sun.cos())
+}
+
+test "known ellipses are recovered, with or without a gap" {
+  minutes = half_hours(0, 10) + half_hours(each(10, 14), 30)
+  found = Fit(measure(minutes, tide), [m2, s2])
+  expect (found.steady - vec2(0.2, -0.1)).length() < 1e-3
+
+  moon = found.fitted[0].ellipse
+  expect (moon.major().to_fixed(3), moon.minor().to_fixed(3)) == ("2.000", "0.500")
+  expect moon.axis().tenths % 1800 == 900 and not moon.is_clockwise()
+
+  sun = found.fitted[1].ellipse
+  expect (sun.major().to_fixed(3), sun.minor().to_fixed(3)) == ("0.700", "0.100")
+  expect sun.axis().tenths % 1800 == 0 and sun.is_clockwise()
+}
+
+test "a week is too short for both M2 and S2" {
+  found = Fit(measure(half_hours(0, 7), tide), [m2, s2])
+  expect found.dropped == [Dropped { rhythm: s2, reason: :too_close(m2) }]
+}
+
+test "a stray reading, or a second visit at the next spring tide, doesn't make a record long" {
+  later = if each(true, false) { half_hours(15, 17) } else { [40 * 1440] }
+  found = Fit(measure(half_hours(0, 2) + later, tide), [m2, s2])
+  expect found.dropped == [Dropped { rhythm: s2, reason: :hidden }]
+}
+
+test "readings at the same two times each day confuse S2 with the steady flow" {
+  minutes = List.filled_by(120, i => i / 2 * 1440 + i % 2 * 30)
+  expect Fit(measure(minutes, tide), [s2, m2]).dropped == [Dropped { rhythm: s2, reason: :hidden }]
+}
+
+test "two readings fit only a steady flow" {
+  found = Fit(measure([0, 100_000], _ => vec2(1.0, 0.0)), [m2, s2])
+  expect found.fitted.is_empty() and found.steady.x == 1.0
+}
+
+// The sum of squares is least exactly when no term has anything in common with what's left over.
+test "a fit to noise at uneven times leaves the least squared error" (seed: u8) {
+  var rng = random.new(seed)
+  minutes = List.filled_by(200, i => i * 180 + rng.below(180))
+  noise = measure(minutes, _ => vec2(rng.float() - 0.3, rng.float() - 0.6))
+  found = Fit(noise, [m2, Rhythm { name: "too close", period: 44_700s }, s2])
+  expect found.fitted.map(one => one.rhythm) == [m2, s2]
+
+  var in_common = [vec2(0.0, 0.0); 5]
+  for reading in noise.readings {
+    hours = (reading.time - noise.start()).float_seconds() / 3600.0
+    (moon, sun) = (tau * hours / 12.42, tau * hours / 12.0)
+    predicted = found.steady + found.fitted[0].ellipse.at(moon) + found.fitted[1].ellipse.at(sun)
+    for i, term in [1.0, moon.cos(), moon.sin(), sun.cos(), sun.sin()] {
+      in_common[i] += (reading.velocity() - predicted).scale(term)
+    }
+  }
+
+  expect in_common.all(sum => sum.length() < 1e-9)
+}

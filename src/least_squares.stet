@@ -1,0 +1,104 @@
+// Fits a steady flow, and a cosine and a sine for each rhythm, to a record's velocities.
+import math { tau }
+import vectors { vec2 }
+import ./bearing { Vector }
+import ./ellipse { Ellipse }
+import ./record { Record }
+import ./rhythms { Period, Rhythm }
+
+// A set of rhythms can't be fitted if noise would give any of them this many times the variance
+// that it has in a long, even record of as many readings. Ten is the usual limit in regression.
+const max_variance_inflation = 10.0
+
+type Matrix = List<List<F64>>
+
+// The normal equations for all the listed rhythms, so that any subset of them can be solved without
+// going through the readings again. Term 0 is the steady flow, and the rest are cosine-sine pairs.
+pub type Equations {
+  listed: List<Rhythm>,
+  products: Matrix,           // The sum of term i times term j, for j <= i.
+  projections: List<Vector>,  // The sum of term i times the velocity.
+}
+
+pub data Solution { steady: Vector, ellipses: List<Ellipse> }
+
+fn phase(elapsed: Duration, period: Period) -> F64 {
+  tau * F64(elapsed.micros() % period.micros()) / F64(period.micros())
+}
+
+pub fn Equations.new(measured: Record, listed: [Rhythm]) -> Equations {
+  size = 1 + 2 * listed.size
+  var products = List.filled_by(size, i => List.filled(i + 1, 0.0))
+  var projections = List.filled(size, vec2(0.0, 0.0))
+  var terms = List.filled(size, 1.0)
+  for reading in measured.readings {
+    for k, rhythm in listed {
+      radians = phase(reading.time - measured.start(), rhythm.period)
+      terms[2 * k + 1] = radians.cos()
+      terms[2 * k + 2] = radians.sin()
+    }
+
+    velocity = reading.velocity()
+    for i, term in terms {
+      projections[i] += velocity.scale(term)
+      for j, edit sum in products[i] { sum += term * terms[j] }
+    }
+  }
+
+  Equations { listed: copy listed, products, projections }
+}
+
+// Fits some of the listed rhythms together. Returns none if the readings can't tell them apart.
+pub fn Equations.solve(self, chosen: [Rhythm]) -> Solution? {
+  var terms: List<Int> = [0]
+  for rhythm in chosen {
+    k = @listed.find(rhythm) else panic("only a listed rhythm is chosen")
+    terms.extend([2 * k + 1, 2 * k + 2])
+  }
+
+  inverse = try invert(terms.map(i => terms.map(j => @products[max(i, j)][min(i, j)])))
+  if not is_well_determined(inverse, reading_count: @products[0][0]) { return none }
+
+  weights = inverse.map(row => {
+    var sum = vec2(0.0, 0.0)
+    for j, term in terms { sum += @projections[term].scale(row[j]) }
+    sum
+  })
+
+  ellipses = List.filled_by(chosen.size, k => {
+    Ellipse { cosine: weights[2 * k + 1], sine: weights[2 * k + 2] }
+  })
+
+  Solution { steady: weights[0], ellipses }
+}
+
+// The inverse's diagonal holds each term's variance. At best that's 1/n for the steady flow, and
+// 4/n for a cosine and a sine together, whose sum doesn't depend on when the record starts.
+fn is_well_determined(inverse: Matrix, reading_count: F64) -> Bool {
+  var variances: List<F64> = [inverse[0][0]]
+  for i in 1..inverse.size by 2 {
+    variances.push((inverse[i][i] + inverse[i + 1][i + 1]) / 4.0)
+  }
+
+  variances.all(variance => variance * reading_count <= max_variance_inflation)
+}
+
+// Gauss-Jordan elimination in place. Normal equations need no exchange of rows, and a pivot that's
+// all but zero means that one term is a mix of the earlier ones, so there's no inverse.
+fn invert(take matrix: Matrix) -> Matrix? {
+  least_pivot = 1e-9 * matrix[0][0]
+  for k in 0..matrix.size {
+    pivot = replace(edit matrix[k][k], 1.0)
+    if pivot <= least_pivot { return none }
+
+    pivot_row = matrix[k].map(cell => cell / pivot)
+    for edit row in matrix {
+      factor = replace(edit row[k], 0.0)
+      for j, edit cell in row { cell -= factor * pivot_row[j] }
+    }
+
+    matrix[k] = pivot_row
+  }
+
+  matrix
+}

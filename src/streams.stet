@@ -1,0 +1,104 @@
+// Sorts the readings into flood, ebb and slack.
+import vectors { vec2 }
+import ./bearing { Bearing, Vector, half_turn, quarter_turn }
+import ./record { Reading, Record, Speed }
+
+// A rough bearing that's further than this from both ends of the tide's axis doesn't choose one.
+const max_rough_error = 800
+
+pub type Stream = flood | ebb | slack
+
+pub data Streams { flood: List<Reading>, ebb: List<Reading>, slack: List<Reading> }
+
+// The user's rough bearing for the flood points across the tide.
+pub data AcrossTheTide { axis: Bearing }
+
+fn total_velocity(readings: [Reading]) -> Vector {
+  var total = vec2(0.0, 0.0)
+  for reading in readings { total += reading.velocity() }
+  total
+}
+
+// Returns the eastward end of the line along which the velocity varies most. The mean is taken out,
+// so that a steady current across the tide doesn't turn that line.
+fn principal_axis(measured: Record) -> Bearing {
+  claim result.tenths < half_turn
+
+  mean = total_velocity(measured.readings).scale(1.0 / F64(measured.readings.size))
+  var shared_variance = 0.0, northward_excess = 0.0
+  for reading in measured.readings {
+    swing = reading.velocity() - mean
+    shared_variance += swing.x * swing.y
+    northward_excess += swing.y * swing.y - swing.x * swing.x
+  }
+
+  axis = Bearing.from_degrees((2.0 * shared_variance).atan2(northward_excess).to_degrees() / 2.0)
+  if axis.tenths < half_turn { axis } else { axis.opposite() }
+}
+
+// Returns the end of the tide's axis that the flood goes toward.
+pub fn flood_side(measured: Record, rough_flood: Bearing?) -> Bearing {
+  claim if succeeds and rough_flood is some(given) { result.angle_to(given) <= 800 }
+
+  axis = principal_axis(measured)
+  rough = rough_flood else return axis
+  side = axis.end_nearer(rough)
+  if side.angle_to(rough) > max_rough_error { fail AcrossTheTide { axis } }
+
+  side
+}
+
+// Each side has one of the two bearings that are square to the axis, so that naming the other side
+// as the flood exactly swaps the streams.
+fn stream_of(reading: Reading, floodward: Bearing, slack_speed: Speed) -> Stream {
+  if reading.speed <= slack_speed { return :slack }
+  if -quarter_turn <= floodward.turn_to(reading.toward) < quarter_turn { :flood } else { :ebb }
+}
+
+pub fn Streams.new(readings: [Reading], floodward: Bearing, slack_speed: Speed) -> Streams {
+  // Each reading appears in exactly one of flood, ebb or slack.
+  claim is_permutation(result.flood + result.ebb + result.slack, readings)
+
+  // Only slow water is slack, and no water is put in a stream that it runs against.
+  claim every one in result.slack { one.speed <= slack_speed }
+  claim every one in result.flood {
+    one.speed > slack_speed and floodward.angle_to(one.toward) <= 900
+  }
+
+  claim every one in result.ebb {
+    one.speed > slack_speed and floodward.angle_to(one.toward) >= 900
+  }
+
+  var sorted = Streams { flood: [], ebb: [], slack: [] }
+  for reading in readings {
+    match stream_of(reading, floodward, slack_speed) {
+      :flood => sorted.flood.push(reading)
+      :ebb => sorted.ebb.push(reading)
+      :slack => sorted.slack.push(reading)
+    }
+  }
+
+  sorted
+}
+
+pub fn Streams.readings(self, stream: Stream) -> [Reading] {
+  match stream {
+    :flood => @flood
+    :ebb => @ebb
+    :slack => @slack
+  }
+}
+
+// Returns where a stream's water goes on the whole, or none if it has no readings.
+pub fn Streams.direction(self, stream: Stream) -> Bearing? {
+  if @readings(stream).is_empty() { return none }
+  Bearing.of_flow(total_velocity(@readings(stream)))
+}
+
+// Returns how far the ebb is from opposite the flood, in tenths of a degree clockwise.
+pub fn misalignment(flood: Bearing, ebb: Bearing) -> Int {
+  claim result.abs() == 1800 - flood.angle_to(ebb)
+  claim flood.opposite().turned(result) == ebb
+
+  flood.opposite().turn_to(ebb)
+}

@@ -1,0 +1,41 @@
+import ./samples { half_hours, measure, reading }
+
+fn degrees(angle: F64) -> Bearing { Bearing.from_degrees(angle) }
+
+test "a flood either side of north averages to north, and not south" {
+  measured = Record([
+    reading(0, 2.0, 350.0),
+    reading(1, 2.0, 10.0),
+    reading(2, 0.25, 90.0),
+    reading(3, 1.5, 165.0),
+  ])
+  sorted = Streams(measured.readings, flood_side(measured, degrees(330.0)), 0.25)
+  expect (sorted.flood.size, sorted.ebb.size, sorted.slack.size) == (2, 1, 1)
+  expect sorted.direction(:flood) == degrees(0.0)
+  expect sorted.direction(:ebb) == degrees(165.0)
+  expect misalignment(degrees(0.0), degrees(165.0)) == -150
+}
+
+test "the flood is the eastward stream unless a rough bearing says otherwise" {
+  measured = Record([reading(0, 2.0, 300.0), reading(1, 1.0, 120.0)])
+  expect flood_side(measured, none) == degrees(120.0)
+  expect flood_side(measured, degrees(20.0)) == degrees(300.0)
+  expect flood_side(measured, degrees(20.1)) fails AcrossTheTide { axis: degrees(120.0) }
+}
+
+test "a strong steady current across the tide doesn't turn its axis" {
+  measured = measure(half_hours(0, 3), hours => vec2((hours / 2.0).sin(), 2.0))
+  expect flood_side(measured, none) == degrees(90.0)
+}
+
+test "still water is slack, and has no flood or ebb" {
+  sorted = Streams([reading(0, 0.0, 10.0), reading(1, 0.0, 200.0)], degrees(0.0), 0.0)
+  expect sorted.direction(each(Stream.flood, Stream.ebb)) is none
+}
+
+test "naming the other side as the flood swaps the streams, even square to the axis" {
+  readings = List.filled_by(36, i => reading(i, 1.0, F64(i * 10)))
+  one = Streams(readings, degrees(40.0), 0.25)
+  other = Streams(readings, degrees(220.0), 0.25)
+  expect one.flood == other.ebb and one.ebb == other.flood
+}

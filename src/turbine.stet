@@ -1,0 +1,73 @@
+// The energy that flows through a fixed, two-way turbine at each heading.
+import math
+import ./bearing { Bearing, full_turn, half_turn, north }
+import ./record { Record }
+
+const seawater_density = 1025.0  // kg/m³
+
+// Energies are in kilowatt-hours for each square metre of rotor, over the whole record.
+pub type Energy {
+  // There's one for each tenth of a degree up to 180°, after which they repeat.
+  by_heading: List<F64>,
+  // What a turbine would capture if it always turned to face the flow.
+  pub readonly available: F64,
+} where by_heading.size == half_turn
+
+// A reading stands for half of the time to each neighbour, so a burst of readings doesn't outvote
+// the rest. A step longer than both an hour and the usual one is a gap, and is cut to that length.
+fn hours_covered(measured: Record) -> List<F64> {
+  longest_step = max(1h, measured.usual_step())
+  var hours = List.filled(measured.readings.size, 0.0)
+  for i, step in measured.steps() {
+    half = min(step, longest_step).float_seconds() / 3600.0 / 2.0
+    hours[i] += half
+    hours[i + 1] += half
+  }
+
+  hours
+}
+
+pub fn Energy.new(measured: Record) -> Energy {
+  // Adding up each bearing's energy first makes it cheap to try every heading.
+  hours = hours_covered(measured)
+  var by_bearing = List.filled(full_turn, 0.0)
+  for i, reading in measured.readings {
+    kilowatts = 0.5 * seawater_density * reading.speed.powi(3) / 1000.0
+    by_bearing[reading.toward.tenths] += kilowatts * hours[i]
+  }
+
+  share_at_angle = List.filled_by(full_turn, tenths => north.turned(tenths).unit().y.abs().powi(3))
+  by_heading = List.filled_by(half_turn, heading => {
+    var captured = 0.0
+    for toward, energy in by_bearing {
+      captured += energy * share_at_angle[(toward - heading).abs()]
+    }
+
+    captured
+  })
+
+  Energy { by_heading, available: math.sum(by_bearing) }
+}
+
+pub fn Energy.at(self, heading: Bearing) -> F64 { @by_heading[heading.tenths % half_turn] }
+
+// Returns the best axis by its end on the flood's side, or none if the water never moves.
+pub fn Energy.best_heading(self, floodward: Bearing) -> Bearing? {
+  claim (result is none) == (@available == 0.0)
+  claim if result is some(best) {
+    every other: Bearing { not (@at(other) > @at(best)) }
+  }
+
+  claim if result is some(best) { best.angle_to(floodward) <= 900 }
+
+  if @available == 0.0 { return none }
+
+  var best = 0
+  for heading, energy in @by_heading {
+    invariant every earlier in 0..heading { not (@by_heading[earlier] > @by_heading[best]) }
+
+    if energy > @by_heading[best] { best = heading }
+  }
+
+  north.turned(best).end_nearer(floodward)
+}

@@ -1,0 +1,100 @@
+// The main plot. A velocity is a point on it, which lies where the water is going.
+import markup
+import vectors { vec2 }
+import ../bearing { Bearing, Vector, north }
+import ../streams { Stream }
+import ../survey { Survey }
+import ./svg { Point }
+
+const centre = vec2(430.0, 470.0)
+const radius = 310.0
+
+// The rings of equal speed. The last one is the rim.
+data Scale { step: F64, rings: Int }
+
+// Chooses the smallest round step at which six rings hold every reading and every ellipse.
+fn Scale.new(site: Survey) -> Scale {
+  var fastest = 0.0
+  for reading in site.measured.readings { fastest = max(fastest, reading.speed) }
+  for one in site.fit.fitted {
+    fastest = max(fastest, site.fit.steady.length() + one.ellipse.major())
+  }
+
+  var power = 0.01
+  loop {
+    for step in [power, 2.0 * power, 5.0 * power] {
+      for rings in 1..=6 {
+        if fastest < step * F64(rings) { return Scale { step, rings } }
+      }
+    }
+
+    power *= 10.0
+  }
+}
+
+// North is up the page.
+pub fn offset(velocity: Vector, pixels_per_unit: F64) -> Point {
+  vec2(velocity.x, -velocity.y).scale(pixels_per_unit)
+}
+
+fn Scale.place(self, velocity: Vector) -> Point {
+  centre + offset(velocity, radius / (@step * F64(@rings)))
+}
+
+fn along(toward: Bearing, distance: F64) -> Point { centre + offset(toward.unit(), distance) }
+
+// Centres a line of text on a point.
+fn label(class: Str, at: Point, words: Str) -> Html {
+  svg.text("middle {class}", at + vec2(0.0, 4.5), words)
+}
+
+fn dial(scale: Scale) -> Html {
+  var out = svg.circle("panel", centre, radius)
+  for ring in 1..scale.rings {
+    out.add(svg.circle("grid", centre, radius * F64(ring) / F64(scale.rings)))
+  }
+
+  for degrees in 0..360 by 10 {
+    toward = north.turned(degrees * 10)
+    out.add(svg.line("muted", [along(toward, radius), along(toward, radius + 5.0)]))
+    if degrees % 30 != 0 { continue }
+
+    out.add(svg.line("grid", [centre, along(toward, radius)]))
+    out.add(
+      if degrees % 90 == 0 {
+        label("strong", along(toward, radius + 17.0), ["N", "E", "S", "W"][degrees / 90])
+      } else {
+        label("small muted", along(toward, radius + 20.0), "{degrees.zero_pad(3)}°")
+      }
+    )
+  }
+
+  out
+}
+
+// The speeds are written across the tide, where the cloud is thinnest.
+fn ring_labels(site: Survey, scale: Scale) -> Html {
+  across = (site.heading else north).turned(bearing.quarter_turn).end_nearer(north.opposite())
+  Html.join(List.filled_by(scale.rings, i => {
+    at = along(across, radius * F64(i + 1) / F64(scale.rings) - 14.0)
+    label("small muted halo", at, "{(scale.step * F64(i + 1)).round_to(2)} m/s")
+  }))
+}
+
+fn cloud(site: Survey, scale: Scale) -> Html {
+  // The more dots there are, the fainter each is, so that their density still shows.
+  opacity = (20.0 / F64(site.measured.readings.size).sqrt()).clamp(0.03, 0.8).to_fixed(2)
+  Html.join(Stream.all.map(stream => {
+    dots = site.streams.readings(stream)
+      .map(one => svg.circle("solid", scale.place(one.velocity()), 1.8))
+    "<g class='cloud {stream.name}' fill-opacity='{opacity}'>\n{dots}</g>\n"
+  }))
+}
+
+pub fn draw(site: Survey) -> Html {
+  scale = Scale(site)
+  var out = dial(scale)
+  out.add(cloud(site, scale))
+  out.add(ring_labels(site, scale))
+  out
+}

@@ -44,6 +44,47 @@ test "each reading is one dot, in one stream" with scenarios {
   })
 }
 
+test "the chart describes what was fitted, and names what was dropped" with scenarios {
+  with_tool(() => {
+    write_file("periods", "{periods}M8,3.1\nsolar,12\n")
+    svg = chart()
+    expect svg.count("class='ellipse ") == 2  // One is over the cloud, and one is on its card.
+    for words in [
+      "Rhythms: 1 fitted, 4 dropped",
+      "S2 (12.00 h)",
+      "turns clockwise",
+      "Dropped M2 (12.42 h): too close to S2 (12.00 h). Separating them takes a record of 14.8 days.",
+      "Dropped Mf (327.86 h): the record is shorter than one cycle",
+      "Dropped M8 (3.10 h): the readings are too far apart to follow it.",
+      "Dropped solar (12.00 h): it has the same period as S2.",
+    ] {
+      expect svg.contains(">{words}")
+    }
+  })
+}
+
+type TenthsOfHour = Int where 1 <= it <= 300
+
+test "every rhythm has either a card or a note" (tenths: List<TenthsOfHour>) with scenarios {
+  with_tool(() => {
+    var listed = copy periods
+    for i, period in tenths { listed.add("R{i},{F64(period) / 10.0}\n") }
+    write_file("periods", listed)
+    svg = chart()
+    for i in 0..tenths.size {
+      expect svg.count(">R{i} (") + svg.count(">Dropped R{i} (") == 1
+    }
+  })
+}
+
+test "a rhythm's name can't add markup" with scenarios {
+  with_tool(() => {
+    write_file("periods", "name,hours\n<script>,12\n<b>&,12.1\n")
+    svg = chart()
+    expect svg.contains("Dropped &lt;b&gt;&amp;") and not svg.contains("<script>")
+  })
+}
+
 test "the chart is saved, but never over an input" with scenarios {
   with_tool(() => {
     expect run_command("in periods -o chart.svg") == CommandResult {}

@@ -11,6 +11,7 @@ pub data Settings { rough_flood: Bearing?, slack_speed: Speed }
 pub data Survey {
   settings: Settings,
   fit: Fit,
+  floodward: Bearing,  // The end of the tide's axis that the flood goes toward.
   streams: Streams,
   heading: Bearing?,
   energy: Energy,
@@ -23,6 +24,7 @@ pub fn Survey.new(take measured: Record, listed: [Rhythm], settings: Settings) -
   Survey {
     settings,
     fit: Fit(measured, listed),
+    floodward,
     streams: Streams(measured.readings, floodward, settings.slack_speed),
     heading: energy.best_heading(floodward),
     energy,

@@ -1,7 +1,9 @@
 // The main plot. A velocity is a point on it, which lies where the water is going.
 import markup
+import math { tau }
 import vectors { vec2 }
 import ../bearing { Bearing, Vector, north }
+import ../ellipse { Ellipse }
 import ../streams { Stream }
 import ../survey { Survey }
 import ./svg { Point }
@@ -37,9 +39,9 @@ pub fn offset(velocity: Vector, pixels_per_unit: F64) -> Point {
   vec2(velocity.x, -velocity.y).scale(pixels_per_unit)
 }
 
-fn Scale.place(self, velocity: Vector) -> Point {
-  centre + offset(velocity, radius / (@step * F64(@rings)))
-}
+fn Scale.pixels_per_unit(self) -> F64 { radius / (@step * F64(@rings)) }
+
+fn Scale.place(self, velocity: Vector) -> Point { centre + offset(velocity, @pixels_per_unit()) }
 
 fn along(toward: Bearing, distance: F64) -> Point { centre + offset(toward.unit(), distance) }
 
@@ -91,10 +93,60 @@ fn cloud(site: Survey, scale: Scale) -> Html {
   }))
 }
 
+// Returns the class that colours the fitted rhythm at this position.
+pub fn rhythm_colour(position: Int) -> Text { "rhythm{position % 8}" }
+
+// Draws an ellipse, with an arrow for the way that it turns if it's open enough to show one.
+pub fn trace_ellipse(colour: Str, shape: Ellipse, middle: Point, pixels_per_unit: F64) -> Html {
+  points = List.filled_by(120, i => {
+    middle + offset(shape.at(shape.peak() + tau * F64(i) / 120.0), pixels_per_unit)
+  })
+
+  var out = svg.polygon("casing", points)
+  out.add(svg.polygon("ellipse {colour}", points))
+  if shape.minor() * pixels_per_unit > 3.0 and shape.major() * pixels_per_unit > 40.0 {
+    ahead = (points[31] - points[29]).normalize_or_zero()
+    out.add(svg.arrowhead(colour, points[30], points[30] + ahead.scale(6.0), 12.0))
+  }
+
+  out
+}
+
+fn ellipses(site: Survey, scale: Scale) -> Html {
+  middle = scale.place(site.fit.steady)
+  var out: Html = ""
+  for k, one in site.fit.fitted {
+    out.add(trace_ellipse(rhythm_colour(k), one.ellipse, middle, scale.pixels_per_unit()))
+  }
+
+  out
+}
+
+// Names each ellipse beside its tip if there's room. The cards' colours identify the others.
+fn ellipse_names(site: Survey, scale: Scale) -> Html {
+  var taken: List<Point> = [scale.place(site.fit.steady)]
+  var out: Html = ""
+  for k, one in site.fit.fitted {
+    axis = one.ellipse.axis().end_nearer(site.floodward)
+    tip = scale.place(site.fit.steady + axis.unit().scale(one.ellipse.major()))
+    half_width = svg.text_width(one.rhythm.name) / 2.0
+    at = tip + offset(axis.turned(600).unit(), half_width + 14.0)
+    if (at - centre).length() + half_width > radius { continue }
+    if taken.any(other => (other - at).length() < half_width + 28.0) { continue }
+
+    taken.push(at)
+    out.add(label("strong halo {rhythm_colour(k)}", at, one.rhythm.name))
+  }
+
+  out
+}
+
 pub fn draw(site: Survey) -> Html {
   scale = Scale(site)
   var out = dial(scale)
   out.add(cloud(site, scale))
   out.add(ring_labels(site, scale))
+  out.add(ellipses(site, scale))
+  out.add(ellipse_names(site, scale))
   out
 }

@@ -4,6 +4,7 @@ import time
 import vectors { vec2 }
 import ../record { Record }
 import ../survey { Survey }
+import ./cards
 import ./compass
 import ./svg
 
@@ -22,7 +23,10 @@ pub fn draw(site: Survey) -> Text {
   var body = svg.text("title", vec2(40.0, 48.0), title)
   body.add(svg.text("muted", vec2(40.0, 72.0), subtitle(site.measured)))
   body.add(compass.draw(site))
-  height = 870
+
+  var foot = vec2(40.0, 880.0)
+  body.add(cards.draw(site, edit foot, F64(width) - 80.0))
+  height = svg.pixels(foot.y + 24.0)
   page: Html = """
     <svg xmlns='http://www.w3.org/2000/svg' width='{width}' height='{height}' viewBox='0 0 {width} {height}'>
     <title>{title}</title>

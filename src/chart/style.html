@@ -15,4 +15,15 @@
   .panel { fill: white; stroke: #cfd3d2 }
   .grid { fill: none; stroke: #e1e5e7 }
   .solid { fill: currentColor }
+  .warning { color: #a3261c }
+  .ellipse { fill: none; stroke: currentColor; stroke-width: 2; stroke-linejoin: round }
+  .casing { fill: none; stroke: white; stroke-width: 4; stroke-opacity: 0.8; stroke-linejoin: round }
+  .rhythm0 { color: #4b2991 }
+  .rhythm1 { color: #c2185b }
+  .rhythm2 { color: #00818a }
+  .rhythm3 { color: #8a6d00 }
+  .rhythm4 { color: #7b4a2d }
+  .rhythm5 { color: #a03cc8 }
+  .rhythm6 { color: #5c7f10 }
+  .rhythm7 { color: #34568b }
 </style>

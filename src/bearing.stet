@@ -20,6 +20,8 @@ pub Bearing is Shown {
   fn text(self) -> Text { "{(@tenths / 10).zero_pad(3)}.{@tenths % 10}°" }
 }
 
+pub fn angle_text(tenths: Size) -> Text { "{tenths / 10}.{tenths % 10}°" }
+
 pub Bearing is FromText {
   misfit = "must be a bearing from 0 to 360"
 

@@ -44,6 +44,40 @@ test "each reading is one dot, in one stream" with scenarios {
   })
 }
 
+test "flood, ebb and turbine are marked where the water is going" with scenarios {
+  with_tool(() => {
+    svg = chart()
+    for words in ["Flood 060.0°", "Ebb 250.0°", "10.0° from", "Turbine 065.0°"] {
+      expect svg.contains(">{words}<")
+    }
+
+    // The compass is centred on (430, 470), so the flood goes up and to the right.
+    expect svg.contains("'arrow flood' points='430.0,470.0 688.1,321.0'")
+    expect svg.contains("'arrow ebb' points='430.0,470.0 150.0,571.9'")
+    expect svg.contains("'axis turbine' points='149.0,601.0 711.0,339.0'")
+
+    swapped = chart("--flood 270")
+    for words in ["Flood 250.0°", "Ebb 060.0°", "10.0° from", "Turbine 245.0°"] {
+      expect swapped.contains(">{words}<")
+    }
+  })
+}
+
+test "a file that says where water comes from gives the same chart" with scenarios {
+  with_tool(() => {
+    expected = chart()
+    var reversed = "time,speed,direction\n"
+    for row in readings.lines()[1..] {
+      (rest, some(direction)) = row.cut_last(',') else panic("each row has three cells")
+      degrees = direction.to_int() else panic("each direction is whole")
+      reversed.add("{rest},{(degrees + 180) % 360}\n")
+    }
+
+    write_file("in", reversed)
+    expect chart("--directions from") == expected
+  })
+}
+
 test "the chart describes what was fitted, and names what was dropped" with scenarios {
   with_tool(() => {
     write_file("periods", "{periods}M8,3.1\nsolar,12\n")

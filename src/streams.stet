@@ -6,7 +6,11 @@ import ./record { Reading, Record, Speed }
 // A rough bearing that's further than this from both ends of the tide's axis doesn't choose one.
 const max_rough_error = 800
 
-pub type Stream = flood | ebb | slack
+pub table Stream | title: Str {
+  flood          | "Flood"
+  ebb            | "Ebb"
+  slack          | "Slack"
+}
 
 pub data Streams { flood: List<Reading>, ebb: List<Reading>, slack: List<Reading> }
 

@@ -2,9 +2,9 @@
 import markup
 import math { tau }
 import vectors { vec2 }
-import ../bearing { Bearing, Vector, north }
+import ../bearing { Bearing, Vector, half_turn, north, quarter_turn }
 import ../ellipse { Ellipse }
-import ../streams { Stream }
+import ../streams { Stream, misalignment }
 import ../survey { Survey }
 import ./svg { Point }
 
@@ -76,7 +76,7 @@ fn dial(scale: Scale) -> Html {
 
 // The speeds are written across the tide, where the cloud is thinnest.
 fn ring_labels(site: Survey, scale: Scale) -> Html {
-  across = (site.heading else north).turned(bearing.quarter_turn).end_nearer(north.opposite())
+  across = (site.heading else north).turned(quarter_turn).end_nearer(north.opposite())
   Html.join(List.filled_by(scale.rings, i => {
     at = along(across, radius * F64(i + 1) / F64(scale.rings) - 14.0)
     label("small muted halo", at, "{(scale.step * F64(i + 1)).round_to(2)} m/s")
@@ -122,12 +122,13 @@ fn ellipses(site: Survey, scale: Scale) -> Html {
   out
 }
 
-// Names each ellipse beside its tip if there's room. The cards' colours identify the others.
+// Names each ellipse beside its ebb tip, which is clear of the turbine's label, if there's room.
+// The cards' colours identify the others.
 fn ellipse_names(site: Survey, scale: Scale) -> Html {
   var taken: List<Point> = [scale.place(site.fit.steady)]
   var out: Html = ""
   for k, one in site.fit.fitted {
-    axis = one.ellipse.axis().end_nearer(site.floodward)
+    axis = one.ellipse.axis().end_nearer(site.floodward.opposite())
     tip = scale.place(site.fit.steady + axis.unit().scale(one.ellipse.major()))
     half_width = svg.text_width(one.rhythm.name) / 2.0
     at = tip + offset(axis.turned(600).unit(), half_width + 14.0)
@@ -141,11 +142,66 @@ fn ellipse_names(site: Survey, scale: Scale) -> Html {
   out
 }
 
+// The label is outside the rim, with any notes below it.
+fn stream_arrow(stream: Stream, toward: Bearing, notes: [Text]) -> Html {
+  var out = svg.line("arrow {stream.name}", [centre, along(toward, radius - 12.0)])
+  out.add(svg.arrowhead(stream.name, centre, along(toward, radius), 18.0))
+
+  margin = offset(toward.unit(), 1.0).times(vec2(80.0, 58.0))
+  var at = along(toward, radius) + margin - vec2(0.0, 7.5 * F64(notes.size))
+  out.add(label("strong {stream.name}", at, "{stream.title} {toward}"))
+  for note in notes {
+    at.y += 15.0
+    out.add(label("", at, note))
+  }
+
+  out
+}
+
+// Shades the angle from `from` through a clockwise turn.
+fn wedge(from: Bearing, turn: Int) -> Html {
+  arc = List.filled_by(33, i => along(from.turned(turn * i / 32), radius))
+  var out = svg.polygon("wedge", arc + [centre])
+  out.add(svg.line("arc", arc))
+  out.add(svg.line("dashed flood", [centre, arc[0]]))
+  out
+}
+
+fn flood_and_ebb(site: Survey) -> Html {
+  flood = site.streams.direction(:flood)
+  ebb = site.streams.direction(:ebb)
+  var out: Html = "", ebb_notes = List<Text>()
+  if (flood, ebb) is (some(flooding), some(ebbing)) {
+    turn = misalignment(flooding, ebbing)
+    out.add(wedge(flooding.opposite(), turn))
+    ebb_notes = ["{bearing.angle_text(turn.abs())} from", "opposite"]
+  }
+
+  if flood is some(toward) { out.add(stream_arrow(:flood, toward, [])) }
+  if ebb is some(toward) { out.add(stream_arrow(:ebb, toward, ebb_notes)) }
+
+  out
+}
+
+// The label runs upright along the axis, on the side that's away from the flood's arrow.
+fn turbine_axis(site: Survey) -> Html {
+  heading = site.heading else return ""
+  flood = site.streams.direction(:flood) else heading
+  aside = heading.turned(if heading.turn_to(flood) > 0 { -quarter_turn } else { quarter_turn })
+  at = along(heading, radius - 72.0) + offset(aside.unit(), 13.0)
+  slope = F64(heading.tenths % half_turn - quarter_turn) / 10.0
+  var out = svg.line("axis turbine", [along(heading.opposite(), radius), along(heading, radius)])
+  out.add(svg.rotated(slope, at, label("strong halo turbine", at, "Turbine {heading}")))
+  out
+}
+
 pub fn draw(site: Survey) -> Html {
   scale = Scale(site)
   var out = dial(scale)
   out.add(cloud(site, scale))
   out.add(ring_labels(site, scale))
+  out.add(flood_and_ebb(site))
+  out.add(turbine_axis(site))
   out.add(ellipses(site, scale))
   out.add(ellipse_names(site, scale))
   out

@@ -15,6 +15,12 @@
   .panel { fill: white; stroke: #cfd3d2 }
   .grid { fill: none; stroke: #e1e5e7 }
   .solid { fill: currentColor }
+  .turbine { color: #11693a }
+  .arrow { stroke-width: 2.5 }
+  .axis { stroke-width: 2; stroke-dasharray: 14 4 2 4 }
+  .dashed { stroke-dasharray: 4 4 }
+  .wedge { fill: #f2c230; fill-opacity: 0.2 }
+  .arc { stroke-width: 3 }
   .warning { color: #a3261c }
   .ellipse { fill: none; stroke: currentColor; stroke-width: 2; stroke-linejoin: round }
   .casing { fill: none; stroke: white; stroke-width: 4; stroke-opacity: 0.8; stroke-linejoin: round }

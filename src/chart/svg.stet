@@ -64,3 +64,8 @@ pub fn heading(class: Str, at: Point, width: F64, words: Str) -> Html {
   size = min(15.0, 11.0 * width / text_width(words))
   "<g font-size='{pixels(size)}' font-weight='bold'>{text(class, at, words)}</g>\n"
 }
+
+// Turns shapes clockwise about a point.
+pub fn rotated(degrees: F64, about: Point, shapes: Html) -> Html {
+  "<g transform='rotate({degrees.to_fixed(1)} {pixels(about.x)} {pixels(about.y)})'>{shapes}</g>\n"
+}

@@ -78,6 +78,53 @@ test "a file that says where water comes from gives the same chart" with scenari
   })
 }
 
+test "the panels give the heading, its energy and each stream's figures" with scenarios {
+  with_tool(() => {
+    // 0.5125 kW × (10 h × 2³ + 3 h × 1.7³) × cos³ 5° is 48.0 kWh.
+    svg = chart()
+    for words in [
+      "065.0° / 245.0°",
+      "On this axis, 48.0 kWh",
+      "Flood toward 060.0°",
+      "Ebb toward 250.0°",
+      "3 readings (27.3%), peak 2.00 m/s",
+      "5 readings (45.5%)",
+      "10.0° from opposite",
+      "The flood is assumed",
+    ] {
+      expect svg.contains(">{words}")
+    }
+
+    expect not chart("--flood 45").contains("assumed")
+  })
+}
+
+test "a river has no ebb, and a pond has no heading" with scenarios {
+  with_tool(() => {
+    write_file("in", readings.replace(",250", ",70"))
+    expect chart().contains("No ebb was measured") and not chart().contains("opposite")
+
+    write_file("in", "time,speed,direction\n2026-03-01 00:00,0,0\n2026-03-01 01:00,0,0\n")
+    expect chart().contains("the water never moves") and not chart().contains("Turbine")
+  })
+}
+
+test "any readings give a finite chart with a dot for each" (flows: List<(Speed, Bearing)>)
+    with scenarios {
+  with_tool(() => {
+    var rows = "time,speed,direction\n"
+    for hour in 0..flows.size + 14 {
+      (speed, toward) = flows.get(hour) else (0.0, bearing.north)
+      rows.add("{Moment.epoch() + 1h * hour},{speed},{toward}\n")
+    }
+
+    write_file("in", rows)
+    svg = chart()
+    expect dot_counts(svg).sum() == flows.size + 14
+    expect not svg.lower_ascii().contains("nan") and not svg.lower_ascii().contains("inf")
+  })
+}
+
 test "the chart describes what was fitted, and names what was dropped" with scenarios {
   with_tool(() => {
     write_file("periods", "{periods}M8,3.1\nsolar,12\n")

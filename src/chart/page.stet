@@ -6,6 +6,7 @@ import ../record { Record }
 import ../survey { Survey }
 import ./cards
 import ./compass
+import ./findings
 import ./svg
 
 const title = "Tidal current ellipses"
@@ -23,6 +24,7 @@ pub fn draw(site: Survey) -> Text {
   var body = svg.text("title", vec2(40.0, 48.0), title)
   body.add(svg.text("muted", vec2(40.0, 72.0), subtitle(site.measured)))
   body.add(compass.draw(site))
+  body.add(findings.draw(site, vec2(F64(width) - 40.0, 116.0)))
 
   var foot = vec2(40.0, 880.0)
   body.add(cards.draw(site, edit foot, F64(width) - 80.0))

@@ -7,6 +7,7 @@
   .strong { font-size: 15px; font-weight: bold }
   .small { font-size: 11px }
   .middle { text-anchor: middle }
+  .end { text-anchor: end }
   .halo { stroke: white; stroke-width: 3.5; stroke-linejoin: round; paint-order: stroke }
   .muted { color: #5d6b75 }
   .flood { color: #1673b8 }
@@ -15,6 +16,7 @@
   .panel { fill: white; stroke: #cfd3d2 }
   .grid { fill: none; stroke: #e1e5e7 }
   .solid { fill: currentColor }
+  .tint { fill: currentColor; fill-opacity: 0.1 }
   .turbine { color: #11693a }
   .arrow { stroke-width: 2.5 }
   .axis { stroke-width: 2; stroke-dasharray: 14 4 2 4 }

@@ -1,0 +1,122 @@
+// The panels beside the compass: the best heading, and the figures for flood, ebb and slack.
+import markup
+import vectors { vec2 }
+import ../bearing { Bearing, angle_text }
+import ../streams { Stream, misalignment }
+import ../survey { Survey }
+import ../turbine { Energy }
+import ./svg { Point }
+
+const panel_width = 312.0
+const padding = 20.0
+const text_width = panel_width - 2.0 * padding
+
+fn percent(share: F64) -> Text { "{(100.0 * share).to_fixed(1)}%" }
+
+// Plots the share of the energy that's captured at each heading, with the best in the middle.
+fn energy_curve(energy: Energy, best: Bearing, corner: Point, size: Point) -> Html {
+  origin = corner + vec2(size.x / 2.0, size.y)
+  per_unit = vec2(size.x / 180.0, -size.y)
+  var out: Html = ""
+  for share in [0.0, 0.5, 1.0] {
+    left = origin + per_unit.times(vec2(-90.0, share))
+    out.add(svg.line("grid", [left, left + vec2(size.x, 0.0)]))
+    out.add(svg.text("small muted end", left + vec2(-5.0, 4.0), "{100.0 * share}%"))
+  }
+
+  for degrees in [-60, 0, 60] {
+    foot = origin + per_unit.times(vec2(F64(degrees), 0.0))
+    out.add(svg.line("grid", [foot, foot - vec2(0.0, size.y)]))
+    out.add(svg.text("small muted middle", foot + vec2(0.0, 16.0), "{best.turned(10 * degrees)}"))
+  }
+
+  var curve = List<Point>()
+  for degrees in -90..=90 {
+    share = energy.at(best.turned(10 * degrees)) / energy.available
+    curve.push(origin + per_unit.times(vec2(F64(degrees), share)))
+  }
+
+  out.add(svg.line("arrow turbine", curve))
+  out.add(svg.circle("solid turbine", curve[90], 4.0))
+  out.add(svg.polygon("tint turbine", curve + [corner + size, corner + vec2(0.0, size.y)]))
+  out
+}
+
+fn best_heading(site: Survey, edit at: Point) -> Html {
+  best = site.heading
+    else return svg.paragraph("warning", edit at, text_width, "None: the water never moves.")
+
+  var out = svg.text("title turbine", at + vec2(0.0, 8.0), "{best} / {best.opposite()}")
+  at.y += 34.0
+
+  captured = site.energy.at(best)
+  summary = "On this axis, {captured.to_fixed(1)} kWh flowed through each m² of a two-way rotor. "
+    + "That's {percent(captured / site.energy.available)} of what it would get by turning to face "
+    + "the flow."
+  out.add(svg.paragraph("", edit at, text_width, summary))
+  out.add(energy_curve(site.energy, best, at + vec2(34.0, 8.0), vec2(text_width - 34.0, 140.0)))
+  at.y += 186.0
+  out.add(svg.paragraph("muted", edit at, text_width, "Share of the energy at each heading"))
+  out
+}
+
+fn stream_figures(site: Survey, stream: Stream, edit at: Point) -> Html {
+  readings = site.streams.readings(stream)
+  headline = if stream is :slack {
+    "Slack, up to {site.settings.slack_speed} m/s"
+  } else if site.streams.direction(stream) is some(toward) {
+    "{stream.title} toward {toward}"
+  } else {
+    "No {stream.name} was measured"
+  }
+
+  var out = svg.paragraph("strong {stream.name}", edit at, text_width, headline)
+
+  share = F64(readings.size) / F64(site.measured.readings.size)
+  var figures = "{readings.size.with_noun("reading", "readings")} ({percent(share)})"
+  if stream is not :slack and readings.max_by(one => one.speed) is some(fastest) {
+    figures.add(", peak {fastest.speed.to_fixed(2)} m/s")
+  }
+
+  out.add(svg.paragraph("", edit at, text_width, figures))
+  at.y += 14.0
+  out
+}
+
+fn flood_and_ebb(site: Survey, edit at: Point) -> Html {
+  var out = Html.join(Stream.all.map(stream => stream_figures(site, stream, edit at)))
+  if site.streams.direction(:flood) is some(flood) and site.streams.direction(:ebb) is some(ebb) {
+    off = angle_text(misalignment(flood, ebb).abs())
+    apart = angle_text(flood.angle_to(ebb))
+    out.add(svg.paragraph("strong", edit at, text_width, "{off} from opposite"))
+    out.add(svg.paragraph("", edit at, text_width, "Flood and ebb are {apart} apart."))
+  }
+
+  if site.settings.rough_flood is none {
+    side = if site.floodward == bearing.north { "northward" } else { "eastward" }
+    note = "The flood is assumed to be the {side} stream. Use --flood to say which it is."
+    at.y += 10.0
+    out.add(svg.paragraph("warning", edit at, text_width, note))
+  }
+
+  out
+}
+
+// Draws a panel as tall as what `fill` writes in it, and leaves `corner` below it.
+fn panel(edit corner: Point, title: Str, fill: fn(edit Point) -> Html) -> Html {
+  var at = corner + vec2(padding, 60.0)
+  contents = fill(edit at)
+  var out = svg.panel(corner, vec2(panel_width, at.y - corner.y))
+  out.add(svg.text("strong", corner + vec2(padding, 30.0), title))
+  out.add(contents)
+  corner.y = at.y + 12.0
+  out
+}
+
+pub fn draw(site: Survey, top_right: Point) -> Html {
+  var corner = top_right - vec2(panel_width, 0.0)
+  var out =
+    panel(edit corner, "Best heading for a fixed turbine", (edit at) => best_heading(site, edit at))
+  out.add(panel(edit corner, "The readings", (edit at) => flood_and_ebb(site, edit at)))
+  out
+}

@@ -51,10 +51,10 @@ test "flood, ebb and turbine are marked where the water is going" with scenarios
       expect svg.contains(">{words}<")
     }
 
-    // The compass is centred on (430, 470), so the flood goes up and to the right.
-    expect svg.contains("'arrow flood' points='430.0,470.0 688.1,321.0'")
-    expect svg.contains("'arrow ebb' points='430.0,470.0 150.0,571.9'")
-    expect svg.contains("'axis turbine' points='149.0,601.0 711.0,339.0'")
+    // The compass is centred on (444, 470), so the flood goes up and to the right.
+    expect svg.contains("'arrow flood' points='444.0,470.0 702.1,321.0'")
+    expect svg.contains("'arrow ebb' points='444.0,470.0 164.0,571.9'")
+    expect svg.contains("'axis turbine' points='163.0,601.0 725.0,339.0'")
 
     swapped = chart("--flood 270")
     for words in ["Flood 250.0°", "Ebb 060.0°", "10.0° from", "Turbine 245.0°"] {

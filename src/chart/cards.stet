@@ -10,7 +10,7 @@ import ./svg { Point }
 
 const columns = 4
 const gap = 12.0
-const card_height = 118.0
+const card_height = 136.0
 
 // Anything slower is printed as 0.000 m/s, and its direction is only rounding error.
 const least_speed = 0.0005
@@ -21,7 +21,7 @@ fn name_and_period(rhythm: Rhythm) -> Text {
 
 fn card(one: Fitted, colour: Str, floodward: Bearing, corner: Point, width: F64) -> Html {
   shape = one.ellipse
-  middle = corner + vec2(56.0, card_height / 2.0)
+  middle = corner + vec2(58.0, 80.0)
   var out = svg.panel(corner, vec2(width, card_height))
   out.add(svg.circle("grid", middle, 44.0))
   for arm in [vec2(44.0, 0.0), vec2(0.0, 44.0)] {
@@ -47,11 +47,9 @@ fn card(one: Fitted, colour: Str, floodward: Bearing, corner: Point, width: F64)
     )
   }
 
-  out.add(
-    svg.heading(colour, corner + vec2(114.0, 27.0), width - 124.0, name_and_period(one.rhythm))
-  )
+  out.add(svg.heading(colour, corner + vec2(14.0, 25.0), width - 28.0, name_and_period(one.rhythm)))
   for i, fact in facts {
-    out.add(svg.text("", corner + vec2(114.0, 48.0 + 18.0 * F64(i)), fact))
+    out.add(svg.text("", corner + vec2(118.0, 57.0 + 18.0 * F64(i)), fact))
   }
 
   out

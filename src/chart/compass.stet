@@ -8,7 +8,7 @@ import ../streams { Stream, misalignment }
 import ../survey { Survey }
 import ./svg { Point }
 
-const centre = vec2(430.0, 470.0)
+const centre = vec2(444.0, 470.0)
 const radius = 310.0
 
 // The rings of equal speed. The last one is the rim.
@@ -78,7 +78,7 @@ fn dial(scale: Scale) -> Html {
 fn ring_labels(site: Survey, scale: Scale) -> Html {
   across = (site.heading else north).turned(quarter_turn).end_nearer(north.opposite())
   Html.join(List.filled_by(scale.rings, i => {
-    at = along(across, radius * F64(i + 1) / F64(scale.rings) - 14.0)
+    at = along(across, min(radius * F64(i + 1) / F64(scale.rings), radius - 20.0))
     label("small muted halo", at, "{(scale.step * F64(i + 1)).round_to(2)} m/s")
   }))
 }
@@ -199,10 +199,10 @@ pub fn draw(site: Survey) -> Html {
   scale = Scale(site)
   var out = dial(scale)
   out.add(cloud(site, scale))
-  out.add(ring_labels(site, scale))
   out.add(flood_and_ebb(site))
   out.add(turbine_axis(site))
   out.add(ellipses(site, scale))
+  out.add(ring_labels(site, scale))
   out.add(ellipse_names(site, scale))
   out
 }

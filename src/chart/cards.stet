@@ -37,7 +37,7 @@ fn card(one: Fitted, colour: Str, floodward: Bearing, corner: Point, width: F64)
     axis = shape.axis().end_nearer(floodward)
     facts.push("toward {axis} / {axis.opposite()}")
     facts.push(
-      if shape.minor() < least_speed {
+      if shape.minor() < shape.major() / 100.0 {
         "runs back and forth"
       } else if shape.is_clockwise() {
         "turns clockwise"

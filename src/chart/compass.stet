@@ -79,7 +79,8 @@ fn ring_labels(site: Survey, scale: Scale) -> Html {
   across = (site.heading else north).turned(quarter_turn).end_nearer(north.opposite())
   Html.join(List.filled_by(scale.rings, i => {
     at = along(across, min(radius * F64(i + 1) / F64(scale.rings), radius - 20.0))
-    label("small muted halo", at, "{(scale.step * F64(i + 1)).round_to(2)} m/s")
+    unit = if i + 1 == scale.rings { " m/s" } else { "" }
+    label("small muted halo", at, "{(scale.step * F64(i + 1)).round_to(2)}{unit}")
   }))
 }
 

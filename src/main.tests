@@ -29,18 +29,19 @@ fn chart(options: Str = "") -> Text {
   result.stdout
 }
 
-fn dot_counts(svg: Str) -> List<Int> {
+fn readings_drawn(svg: Str) -> List<Int> {
   ["flood", "ebb", "slack"].map(stream => {
     rest = svg.cut_text("<g class='cloud {stream}'").1 else panic("each stream has a cloud")
-    rest.cut_text("</g>").0.count("<circle")
+    dots = rest.cut_text("</g>").0.split_text("data-readings='").list()
+    dots[1..].sum(dot => dot.cut('\'').0.to_int() else panic("each dot has a count"))
   })
 }
 
-test "each reading is one dot, in one stream" with scenarios {
+test "each reading is in one dot, in one stream" with scenarios {
   with_tool(() => {
-    expect dot_counts(chart()) == [3, 3, 5]
-    expect dot_counts(chart("--slack 1.8")) == [2, 2, 7]
-    expect dot_counts(chart("--slack 2")) == [0, 0, 11]
+    expect readings_drawn(chart()) == [3, 3, 5]
+    expect readings_drawn(chart("--slack 1.8")) == [2, 2, 7]
+    expect readings_drawn(chart("--slack 2")) == [0, 0, 11]
   })
 }
 
@@ -109,7 +110,7 @@ test "a river has no ebb, and a pond has no heading" with scenarios {
   })
 }
 
-test "any readings give a finite chart with a dot for each" (flows: List<(Speed, Bearing)>)
+test "any readings give a finite chart that shows them all" (flows: List<(Speed, Bearing)>)
     with scenarios {
   with_tool(() => {
     var rows = "time,speed,direction\n"
@@ -120,7 +121,7 @@ test "any readings give a finite chart with a dot for each" (flows: List<(Speed,
 
     write_file("in", rows)
     svg = chart()
-    expect dot_counts(svg).sum() == flows.size + 14
+    expect readings_drawn(svg).sum() == flows.size + 14
     expect not svg.lower_ascii().contains("nan") and not svg.lower_ascii().contains("inf")
   })
 }

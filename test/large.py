@@ -15,8 +15,9 @@ svg = subprocess.check_output([os.environ["PROGRAM"], "readings.csv", examples /
 chart = ElementTree.fromstring(svg)
 words = [text.text for text in chart.findall(".//{*}text")]
 
-dots = [len(chart.find(f"*[@class='cloud {stream}']")) for stream in ("flood", "ebb", "slack")]
-assert sum(dots) == 259_201, dots
+clouds = [chart.find(f"*[@class='cloud {stream}']") for stream in ("flood", "ebb", "slack")]
+assert sum(int(dot.get("data-readings")) for cloud in clouds for dot in cloud) == 259_201
+assert len(svg) < 6_000_000, len(svg)
 assert [line.split()[1] for line in words if line.startswith("Dropped")] == ["K2", "P1"]
 
 card = words[words.index("M2 (12.42 h)") + 1 :][:4]

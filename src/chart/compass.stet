@@ -4,12 +4,14 @@ import math { tau }
 import vectors { vec2 }
 import ../bearing { Bearing, Vector, half_turn, north, quarter_turn }
 import ../ellipse { Ellipse }
+import ../record { Reading }
 import ../streams { Stream, misalignment }
 import ../survey { Survey }
 import ./svg { Point }
 
 const centre = vec2(444.0, 470.0)
 const radius = 310.0
+const faintest_dot = 0.05  // Even a lone reading among millions has to show.
 
 // The rings of equal speed. The last one is the rim.
 data Scale { step: F64, rings: Int }
@@ -84,13 +86,31 @@ fn ring_labels(site: Survey, scale: Scale) -> Html {
   }))
 }
 
+// Readings on the same pixel share a dot, which is as dark as theirs would be on top of each other.
+// That keeps the file small enough to open when there are millions of them.
+fn dots(readings: [Reading], scale: Scale, opacity: F64) -> Html {
+  var counts = Map<(Int, Int), Int>()
+  for reading in readings {
+    at = scale.place(reading.velocity())
+    counts.increment((at.x.round().to_int_clamped(), at.y.round().to_int_clamped()))
+  }
+
+  var out: Html = ""
+  for (x, y), count in counts {
+    combined = max(faintest_dot, 1.0 - (1.0 - opacity).powi(count)).to_fixed(2)
+    out.add(
+      "<circle cx='{x}' cy='{y}' r='1.8' fill-opacity='{combined}' data-readings='{count}'/>\n"
+    )
+  }
+
+  out
+}
+
 fn cloud(site: Survey, scale: Scale) -> Html {
-  // The more dots there are, the fainter each is, so that their density still shows.
-  opacity = (20.0 / F64(site.measured.readings.size).sqrt()).clamp(0.03, 0.8).to_fixed(2)
+  // The more readings there are, the fainter each is, so that their density still shows.
+  opacity = min(1.0, 2400.0 / F64(site.measured.readings.size))
   Html.join(Stream.all.map(stream => {
-    dots = site.streams.readings(stream)
-      .map(one => svg.circle("solid", scale.place(one.velocity()), 1.8))
-    "<g class='cloud {stream.name}' fill-opacity='{opacity}'>\n{dots}</g>\n"
+    "<g class='cloud {stream.name}'>\n{dots(site.streams.readings(stream), scale, opacity)}</g>\n"
   }))
 }
 

@@ -15,7 +15,8 @@
   .slack { color: #717b82 }
   .panel { fill: white; stroke: #cfd3d2 }
   .grid { fill: none; stroke: #e1e5e7 }
-  .solid { fill: currentColor }
+  .solid, .cloud { fill: currentColor }
+  .cloud { opacity: 0.6 }
   .tint { fill: currentColor; fill-opacity: 0.1 }
   .turbine { color: #11693a }
   .arrow { stroke-width: 2.5 }

@@ -8,16 +8,17 @@ import ./rhythms { Dropped, Rhythm, Sampling }
 pub data Fitted { rhythm: Rhythm, ellipse: Ellipse }
 pub data Fit { steady: Vector, fitted: List<Fitted>, dropped: List<Dropped> }
 
+// Each listed rhythm is either fitted or dropped.
+pub spec fn Fit.accounts_for(self, listed: [Rhythm]) -> Bool {
+  @fitted.size + @dropped.size == listed.size and every rhythm in listed {
+    @fitted.map(one => one.rhythm).has(rhythm) or any drop in @dropped { drop.rhythm == rhythm }
+  }
+}
+
 pub fn Fit.new(measured: Record, listed: [Rhythm]) -> Fit {
   // Two rhythms too close to separate in this record are never both fitted.
   claim rhythms.are_separate(result.fitted.map(one => one.rhythm), measured.length())
-
-  // Each listed rhythm is either fitted or dropped.
-  claim result.fitted.size + result.dropped.size == listed.size
-  claim every rhythm in listed {
-    result.fitted.map(one => one.rhythm).has(rhythm)
-      or any drop in result.dropped { drop.rhythm == rhythm }
-  }
+  claim result.accounts_for(listed)
 
   equations = Equations(measured, listed)
   sampling = Sampling { length: measured.length(), step: measured.usual_step() }

@@ -30,6 +30,9 @@ pub type Record { pub readonly readings: List<Reading> } where readings.size >= 
 
 pub fn Record.new(take readings: List<Reading>) -> Record {
   claim if succeeds { is_permutation(result.readings, old readings) }
+  claim if succeeds {
+    every one in result.readings { result.start() <= one.time <= result.end() }
+  }
 
   if readings.size < 2 {
     fail Invalid { message: "a record needs at least two readings" }
@@ -47,7 +50,15 @@ pub fn Record.new(take readings: List<Reading>) -> Record {
 
 pub fn Record.start(self) -> Moment { @readings[0].time }
 pub fn Record.end(self) -> Moment { @readings[@readings.size - 1].time }
-pub fn Record.length(self) -> Duration { @end() - @start() }
+
+pub fn Record.length(self) -> Duration {
+  // A record is never taken to be longer than it is.
+  claim any first in @readings {
+    any last in @readings { result == last.time - first.time }
+  }
+
+  @end() - @start()
+}
 
 // Returns the time from each reading to the next.
 pub fn Record.steps(self) -> List<Duration> {

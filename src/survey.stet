@@ -19,6 +19,25 @@ pub data Survey {
 }
 
 pub fn Survey.new(take measured: Record, listed: [Rhythm], settings: Settings) -> Survey {
+  // The rules hold of what the chart is given, and not just of the parts.
+  claim if succeeds {
+    rhythms.are_separate(result.fit.fitted.map(one => one.rhythm), (old measured).length())
+  }
+
+  claim if succeeds { result.fit.accounts_for(listed) }
+  claim if succeeds {
+    is_permutation(
+      result.streams.flood + result.streams.ebb + result.streams.slack,
+      (old measured).readings,
+    )
+  }
+
+  claim if succeeds and result.heading is some(best) {
+    every other: Bearing { not (result.energy.at(other) > result.energy.at(best)) }
+  }
+
+  claim if settings.rough_flood is none { succeeds }
+
   floodward = flood_side(measured, settings.rough_flood)
   energy = Energy(measured)
   Survey {

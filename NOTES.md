@@ -8,6 +8,9 @@
   begin with the strongest. A record that can't separate them can't say which is stronger.
 - **What kind of turbine?** One that works both ways along a fixed axis, and whose power goes with
   the cube of the flow along that axis. It has no cut-in speed, rated power or losses.
+- **What about a missing value?** A row with a blank or impossible value stops the run, since
+  skipping it would leave a reading out of flood, ebb and slack. A speed above 50 m/s counts as
+  impossible, to catch codes such as 99 and 9999. The spec gives no such limit.
 
 ## Rules that must always hold
 1. Two rhythms too close to separate in my record are never both fitted.
@@ -16,3 +19,28 @@
 4. Bearings always show where the water is going.
 5. No heading captures more energy than the one that the chart recommends.
 6. Each ellipse is the path that its rhythm traces in the least-squares fit of my readings.
+
+## Other rules
+- Columns are found by name in any order or case, and other columns are ignored.
+- Readings may come in any order. There must be at least two, and no two at the same time.
+- There must be at least one rhythm, and no two with the same name.
+- Directions are rounded to a tenth of a degree as they're read, and 360 is north. Nothing corrects
+  a magnetic bearing to a true one.
+- A steady flow is always fitted with the rhythms, and the ellipses are centred on it.
+- A rhythm is also dropped if its period is longer than the record, or at most twice the median
+  time between readings.
+- It's dropped too if, at the times of the readings, fitting it would make any part of the fit more
+  than ten times as sensitive to noise (in variance) as an even record would. So one stray late
+  reading doesn't make a record long enough.
+- A dropped rhythm never causes another to be dropped. If all are dropped, the rest is still drawn.
+- The tide's axis is the line along which the velocity varies most. `--flood` only chooses one of
+  its ends, and is refused if it's more than 80° from both.
+- A stream's bearing is that of the sum of its readings' velocities. An empty stream has none, and
+  the chart says so.
+- Energy comes from all the readings, including slack ones, and not from the fit. Seawater weighs
+  1,025 kg/m³.
+- For energy, a reading stands for half of the time to each neighbour. A gap counts as no more than
+  an hour or the median step, whichever is longer. Everywhere else, readings count equally.
+- The turbine's heading is given by its end on the flood's side. In an exact tie, the axis that
+  comes first clockwise from north wins. Still water has no heading.
+- The chart is never saved over an input.

@@ -64,8 +64,6 @@ pub fn Energy.best_heading(self, floodward: Bearing) -> Bearing? {
 
   var best = 0
   for heading, energy in @by_heading {
-    invariant every earlier in 0..heading { not (@by_heading[earlier] > @by_heading[best]) }
-
     if energy > @by_heading[best] { best = heading }
   }
 

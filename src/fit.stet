@@ -21,7 +21,12 @@ pub fn Fit.new(measured: Record, listed: [Rhythm]) -> Fit {
   claim result.accounts_for(listed)
 
   equations = Equations(measured, listed)
-  sampling = Sampling { length: measured.length(), step: measured.usual_step() }
+  sampling = Sampling {
+    length: measured.length(),
+    length_without_strays: measured.length_without_strays(),
+    step: measured.usual_step(),
+  }
+
   choice = rhythms.choose(listed, sampling, trial => equations.solve(trial) is not none)
   solution = equations.solve(choice.kept) else panic("what was kept has been solved before")
   fitted = List.filled_by(choice.kept.size, k => {

@@ -38,6 +38,21 @@ test "a stray reading, or a second visit at the next spring tide, doesn't make a
   expect found.dropped == [Dropped { rhythm: s2, reason: :hidden }]
 }
 
+test "a stray reading at either end doesn't make a week long enough" {
+  strays: List<Int> = each([-400 * 1440], [40 * 1440], [-400 * 1440, 40 * 1440])
+  fortnightly = Rhythm { name: "Mf", period: 328h }
+  found = Fit(measure(half_hours(0, 7) + strays, tide), [m2, s2, fortnightly])
+  expect found.dropped == [s2, fortnightly].map(rhythm => Dropped { rhythm, reason: :hidden })
+}
+
+// M2 and S2 take 354.86 hours to separate.
+test "a stray reading changes nothing at the edge of a long enough record" {
+  strays: List<Int> = each([], [-61], [355 * 60 + 61], [-400 * 1440, 40 * 1440])
+  minutes = List.filled_by(711, i => i * 30)
+  expect Fit(measure(minutes + strays, tide), [m2, s2]).fitted.size == 2
+  expect Fit(measure((copy minutes[..710]) + strays, tide), [m2, s2]).fitted.size == 1
+}
+
 test "readings at the same two times each day confuse S2 with the steady flow" {
   minutes = List.filled_by(120, i => i / 2 * 1440 + i % 2 * 30)
   expect Fit(measure(minutes, tide), [s2, m2]).dropped == [Dropped { rhythm: s2, reason: :hidden }]

@@ -71,6 +71,19 @@ pub fn Record.usual_step(self) -> Duration {
   steps[(steps.size - 1) / 2]
 }
 
+// A step that's longer than this is a gap in the record.
+pub fn Record.longest_step(self) -> Duration { max(1h, @usual_step()) }
+
+// A first or last reading that a gap cuts off from the rest is a stray, as when a clock was wrong.
+pub fn Record.length_without_strays(self) -> Duration {
+  longest = @longest_step()
+  second = @readings[1].time
+  second_last = @readings[@readings.size - 2].time
+  start = if second - @start() > longest { second } else { @start() }
+  end = if @end() - second_last > longest { second_last } else { @end() }
+  end - start
+}
+
 // Loggers often leave out the offset, which is then UTC, and the seconds.
 fn parse_time(text: Str) -> Moment? {
   time.parse(text) else time.parse("{text}Z") else time.parse("{text}:00Z")

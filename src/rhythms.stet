@@ -57,7 +57,7 @@ pub data Dropped { rhythm: Rhythm, reason: Reason }
 pub data Choice { kept: List<Rhythm>, dropped: List<Dropped> }
 
 // How long a record is, and the usual time between its readings.
-pub data Sampling { length: Duration, step: Duration }
+pub data Sampling { length: Duration, length_without_strays: Duration, step: Duration }
 
 pub spec fn are_separate(kept: [Rhythm], length: Duration) -> Bool {
   every j in 0..kept.size {
@@ -96,9 +96,17 @@ fn objection(rhythm: Rhythm, kept: [Rhythm], sampling: Sampling) -> Reason? {
   if rhythm.period > sampling.length { return :too_slow }
   if rhythm.period <= sampling.step * 2 { return :too_fast }
 
-  :too_close(
-    try kept.first_where(other => not can_separate(other.period, rhythm.period, sampling.length))
-  )
+  if rival_of(rhythm, kept, sampling.length) is some(rival) { return :too_close(rival) }
+
+  // A stray reading makes a record longer, but does next to nothing to tell rhythms apart.
+  length = sampling.length_without_strays
+  if rhythm.period > length or rival_of(rhythm, kept, length) is not none { return :hidden }
+
+  none
+}
+
+fn rival_of(rhythm: Rhythm, kept: [Rhythm], length: Duration) -> Rhythm? {
+  kept.first_where(other => not can_separate(other.period, rhythm.period, length))
 }
 
 // Whether the reason that the user is given is true. Only `can_fit` knows that of `:hidden`.

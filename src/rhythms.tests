@@ -1,5 +1,9 @@
+fn even(length: Duration, step: Duration) -> Sampling {
+  Sampling { length, length_without_strays: length, step }
+}
+
 fn names_kept(rows: Str, length: Duration) -> Text {
-  choice = choose(parse("name,hours\n{rows}"), Sampling { length, step: 10m }, _ => true)
+  choice = choose(parse("name,hours\n{rows}"), even(length, 10m), _ => true)
   choice.kept.map(rhythm => rhythm.name).join(" ")
 }
 
@@ -24,14 +28,14 @@ test "a dropped rhythm doesn't push out its other neighbour" {
   expect names_kept("A,12\nB,12.5\nC,13", 156h) == "A C"
 
   listed = parse("name,hours\nA,12\nB,12.5")
-  choice = choose(listed, Sampling { length: 156h, step: 10m }, trial => not trial.has(listed[0]))
+  choice = choose(listed, even(156h, 10m), trial => not trial.has(listed[0]))
   expect choice
     == Choice { kept: [listed[1]], dropped: [Dropped { rhythm: listed[0], reason: :hidden }] }
 }
 
 test "a rhythm needs a whole cycle, and more than two readings in each" {
   listed = parse("name,hours\nslow,100.1\nslowest kept,100\nfast,2\nfastest kept,2.1")
-  choice = choose(listed, Sampling { length: 100h, step: 1h }, _ => true)
+  choice = choose(listed, even(100h, 1h), _ => true)
   expect choice.kept == [listed[1], listed[3]]
   expect choice.dropped.map(drop => drop.reason) == [:too_slow, :too_fast]
 }

@@ -16,7 +16,7 @@ pub type Energy {
 // A reading stands for half of the time to each neighbour, so a burst of readings doesn't outvote
 // the rest. A step longer than both an hour and the usual one is a gap, and is cut to that length.
 fn hours_covered(measured: Record) -> List<F64> {
-  longest_step = max(1h, measured.usual_step())
+  longest_step = measured.longest_step()
   var hours = List.filled(measured.readings.size, 0.0)
   for i, step in measured.steps() {
     half = min(step, longest_step).float_seconds() / 3600.0 / 2.0

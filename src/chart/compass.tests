@@ -1,0 +1,95 @@
+// These tests read the compass as a user would, by its rim and the speed that's written there.
+import ../record { Speed }
+import ../samples
+import ./reader { Drawing, degrees_apart, degrees_on_page, leading_number }
+import ./sites { hourly_site, velocity }
+
+data Plot { drawing: Drawing, middle: Point, rim: F64, rim_speed: F64 }
+
+fn Plot.new(site: Survey) -> Plot {
+  drawing = Drawing(draw(site).xml())
+  rim = drawing.one("circle", "panel")
+  [speed] = drawing.all("text").filter(text => text.words.ends_with(" m/s"))
+    else panic("only the rim's speed has a unit")
+  Plot {
+    middle: rim.position(),
+    rim: rim.number("r"),
+    rim_speed: leading_number(speed.words),
+    drawing,
+  }
+}
+
+// The speed that one pixel stands for.
+fn Plot.pixel(self) -> F64 { @rim_speed / @rim }
+
+fn Plot.velocity_at(self, at: Point) -> Vector {
+  vec2(at.x - @middle.x, @middle.y - at.y).scale(@pixel())
+}
+
+// Returns how far a point is from a bearing, in degrees.
+fn Plot.degrees_off(self, at: Point, degrees: F64) -> F64 {
+  degrees_apart(degrees_on_page(@middle, at), degrees)
+}
+
+test "the dial has north at the top, and runs clockwise" {
+  plot = Plot(hourly_site([]))
+  names = "N 030° 060° E 120° 150° S 210° 240° W 300° 330°".words().list()
+  for i, name in names {
+    expect plot.degrees_off(plot.drawing.label(name).middle(), 30.0 * F64(i)) < 0.1
+  }
+}
+
+test "each ring is labelled with its speed, and the rim is just beyond the fastest reading" {
+  (fastest, rim_speed) = each((0.025, 0.03), (0.24, 0.25), (1.1, 1.2), (2.0, 2.5), (50.0, 60.0))
+  plot = Plot(hourly_site([(fastest, 60.0)]))
+  expect plot.rim_speed == rim_speed
+
+  rings = plot.drawing.all("circle", "grid")
+  speeds = plot.drawing.all("text", "small halo")
+  expect rings.size >= 2 and speeds.size == rings.size + 1
+  for i, ring in rings {
+    speed = leading_number(speeds[i].words)
+    expect ring.position() == plot.middle
+    expect ring.number("r").is_near(speed / plot.pixel(), 0.1)
+    expect plot.velocity_at(speeds[i].middle()).length().is_near(speed, plot.pixel())
+  }
+}
+
+// Pairs each reading with the nearest dot of its stream, and expects no dot to be left over.
+fn expect_cloud_shows(site: Survey) {
+  plot = Plot(site)
+  sorted = site.streams
+  for (name, readings) in [("flood", sorted.flood), ("ebb", sorted.ebb), ("slack", sorted.slack)] {
+    var unmatched = List<Vector>()
+    for dot in plot.drawing.all("circle", "cloud {name}") {
+      expect dot.number("r") >= 1.0 and dot.number("fill-opacity") >= 0.05
+      expect (dot.position() - plot.middle).length() < plot.rim + 1.0
+      count = dot.attributes["data-readings"].to_int() else panic("each dot has a count")
+      unmatched.grow_by(count, plot.velocity_at(dot.position()))
+    }
+
+    for reading in readings {
+      flow = velocity(reading.speed, F64(reading.toward.tenths) / 10.0)
+      nearest = unmatched.find_min_by(dot => (dot - flow).length()) else panic("a dot is missing")
+      expect (unmatched.swap_remove(nearest) - flow).length() < plot.pixel()
+    }
+
+    expect unmatched.is_empty()
+  }
+}
+
+test "each reading's dot lies where its water is going, all round the compass" {
+  flows = List.filled_by(72, i => (0.1 + F64(i) / 30.0, 5.0 * F64(i)))
+  expect_cloud_shows(hourly_site(flows + [(2.0, 60.0), (2.0, 60.0)]))
+}
+
+test "any reading's dot lies where its water is going" (flows: List<(Speed, Bearing)>) {
+  expect_cloud_shows(hourly_site(flows.map(flow => (F64(flow.0), F64(flow.1.tenths) / 10.0))))
+}
+
+test "a lone reading among millions still shows, and a crowd is darker" {
+  lone = samples.reading(0, 1.0, 250.0)
+  crowd = List.filled(1000, samples.reading(0, 1.0, 60.0))
+  drawn = Drawing(dots(crowd + [lone], Scale { step: 1.0, rings: 2 }, 0.001).xml())
+  expect drawn.shapes.map(dot => dot.number("fill-opacity")) == [0.63, 0.05]  // 0.63 is 1 - 1/e.
+}

@@ -93,3 +93,64 @@ test "a lone reading among millions still shows, and a crowd is darker" {
   drawn = Drawing(dots(crowd + [lone], Scale { step: 1.0, rings: 2 }, 0.001).xml())
   expect drawn.shapes.map(dot => dot.number("fill-opacity")) == [0.63, 0.05]  // 0.63 is 1 - 1/e.
 }
+
+test "each stream's arrow, arrowhead and label are where its water goes" {
+  (flood, ebb) = each((60, 250), (150, 315), (200, 5), (350, 175))
+  plot = Plot(hourly_site([(2.0, F64(flood)), (1.5, F64(ebb))], F64(flood)))
+  for (name, title, degrees) in [("flood", "Flood", flood), ("ebb", "Ebb", ebb)] {
+    shaft = plot.drawing.one("polyline", "arrow {name}").points()
+    expect shaft[0] == plot.middle and plot.degrees_off(shaft[1], F64(degrees)) < 0.05
+
+    head = plot.drawing.one("polygon", "solid {name}")
+    expect head.points().all(corner => plot.degrees_off(corner, F64(degrees)) < 2.0)
+    expect degrees_apart(head.pointing(), F64(degrees)) < 1.0
+
+    // A label keeps further from the rim at the sides than at the top, which turns it a little.
+    text = plot.drawing.one("text", name)
+    expect text.words == "{title} {degrees.zero_pad(3)}.0°"
+    expect plot.degrees_off(text.middle(), F64(degrees)) < 5.0
+  }
+}
+
+test "the shaded angle runs from opposite the flood to the ebb" {
+  flood = each(60.0, 175.0, 350.0)
+  turn = each(-25.0, 0.0, 12.5)
+  plot = Plot(hourly_site([(2.0, flood), (2.0, flood + 180.0 + turn)], flood))
+  expect plot.drawing.prose().contains(" {turn.abs().to_fixed(1)}° from opposite")
+
+  dashes = plot.drawing.one("polyline", "dashed").points()
+  expect dashes[0] == plot.middle and plot.degrees_off(dashes[1], flood + 180.0) < 0.05
+
+  arc = plot.drawing.one("polyline", "arc").points()
+  expect plot.drawing.one("polygon", "wedge").points() == arc + [plot.middle]
+  for i, point in arc {
+    expect plot.degrees_off(point, flood + 180.0 + turn * F64(i) / F64(arc.size - 1)) < 0.15
+    expect (point - plot.middle).length().is_near(plot.rim, 0.1)
+  }
+}
+
+test "water that only ebbs has one arrow, and no angle from opposite" {
+  drawing = Plot(hourly_site([(2.0, 250.0)])).drawing
+  expect drawing.one("polyline", "arrow").has_class("ebb")
+  expect drawing.all("polygon", "wedge").is_empty() and not drawing.prose().contains("opposite")
+}
+
+test "the turbine's axis splits equal streams, and is labelled at the flood's end" {
+  heading = each(0, 65, 140, 245, 320)
+  degrees = F64(heading)
+  plot = Plot(hourly_site([(2.0, degrees - 10.0), (2.0, degrees + 190.0)], degrees))
+  ends = plot.drawing.one("polyline", "axis turbine").points()
+  expect plot.degrees_off(ends[0], degrees + 180.0) < 0.05
+  expect plot.degrees_off(ends[1], degrees) < 0.05
+  expect plot.degrees_off(plot.drawing.label("Turbine {heading.zero_pad(3)}.0°").middle(), degrees)
+    < 5.0
+}
+
+test "the turbine's axis follows the energy, and not the tide's axis or the flood" {
+  site = hourly_site([(2.0, 350.0), (1.0, 190.0)], 0.0)
+  expect site.floodward.tenths != 3520
+
+  plot = Plot(site)
+  expect plot.degrees_off(plot.drawing.one("polyline", "axis turbine").points()[1], 352.0) < 0.05
+  expect plot.drawing.one("text", "turbine").words == "Turbine 352.0°"
+}

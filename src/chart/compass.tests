@@ -1,8 +1,9 @@
 // These tests read the compass as a user would, by its rim and the speed that's written there.
 import ../record { Speed }
+import ../rhythms
 import ../samples
 import ./reader { Drawing, degrees_apart, degrees_on_page, leading_number }
-import ./sites { hourly_site, velocity }
+import ./sites { Tide, hourly_site, tidal_site, velocity }
 
 data Plot { drawing: Drawing, middle: Point, rim: F64, rim_speed: F64 }
 
@@ -153,4 +154,40 @@ test "the turbine's axis follows the energy, and not the tide's axis or the floo
   plot = Plot(site)
   expect plot.degrees_off(plot.drawing.one("polyline", "axis turbine").points()[1], 352.0) < 0.05
   expect plot.drawing.one("text", "turbine").words == "Turbine 352.0°"
+}
+
+test "each ellipse is its rhythm's path round the steady flow, with an arrow the way that it turns" {
+  degrees = each(20.0, 125.0, 290.0)
+  spin = each(1.0, -1.0)
+  tides = [
+    Tide { name: "A", hours: 12, major: 2.0, minor: 0.5 * spin, degrees },
+    Tide { name: "B", hours: 25, major: 0.9, minor: -0.3 * spin, degrees: degrees + 50.0 },
+  ]
+  steady = velocity(0.3, 200.0)
+  plot = Plot(tidal_site(steady, tides, degrees))
+  middle = plot.middle + vec2(steady.x, -steady.y).scale(1.0 / plot.pixel())
+  expect plot.drawing.all("polygon", "ellipse").size == 2
+  for k, tide in tides {
+    colour = "rhythm{k}"
+    tide.expect_drawn(plot.drawing, colour, middle, plot.pixel())
+    expect plot.drawing.all("polygon", "solid {colour}").size == 1
+
+    name = plot.drawing.one("text", colour)
+    ebb_tip = steady - velocity(tide.major, tide.degrees)
+    expect name.words == tide.name
+    expect (plot.velocity_at(name.middle()) - ebb_tip).length() < 25.0 * plot.pixel()
+  }
+}
+
+test "an ellipse that outruns every reading stays inside the rim" {
+  // A square wave's fitted amplitude is 4/π of its height, so this ellipse reaches 3.2 m/s.
+  measured = samples.measure(samples.half_hours(0, 2), hours => {
+    vec2(if hours % 12.0 < 6.0 { 2.8 } else { -0.2 }, 0.0)
+  })
+
+  listed = [rhythms.Rhythm { name: "S2", period: 12h }]
+  plot = Plot(Survey(measured, listed, survey.Settings { rough_flood: none, slack_speed: 0.25 }))
+  outline = plot.drawing.one("polygon", "ellipse").points()
+  expect outline.any(point => plot.velocity_at(point).x > 3.2)
+  expect outline.all(point => (point - plot.middle).length() < plot.rim)
 }

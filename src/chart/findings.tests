@@ -1,0 +1,85 @@
+import ./reader { Drawing, degrees_apart, leading_number }
+import ./sites { hourly_site }
+
+// No two of this site's figures are alike, and its energy falls off faster on one side of the best
+// heading than on the other. The expected figures were worked out apart from the program.
+const lopsided = [
+  (1.0, 90.0),
+  (2.0, 30.0),
+  (0.5, 70.0),
+  (1.8, 265.0),
+  (0.6, 200.0),
+  (0.2, 140.0),
+  (0.0, 0.0),
+]
+
+fn drawn(site: Survey) -> Drawing { Drawing(draw(site, vec2(1200.0, 0.0)).xml()) }
+
+fn plain_share(heading: F64) -> F64 {
+  var captured = 0.0, available = 0.0
+  for (speed, degrees) in lopsided {
+    captured += (speed * (degrees - heading).to_radians().cos()).abs().powi(3)
+    available += speed.powi(3)
+  }
+
+  captured / available
+}
+
+test "the heading comes with its energy, and that energy's share of all there was" {
+  prose = drawn(hourly_site(lopsided)).prose()
+  expect prose.contains(
+    "051.9° / 231.9° On this axis, 5.4 kWh flowed through each m² of a two-way rotor. "
+      + "That's 69.5% of what it would get by turning to face the flow."
+  )
+  expect drawn(hourly_site(lopsided, 240.0)).one("text", "turbine").words == "231.9° / 051.9°"
+}
+
+// Returns the height of the grid line that has this label.
+fn level(drawing: Drawing, words: Str) -> F64 {
+  beside = drawing.label(words).middle().y
+  grid = drawing.all("polyline", "grid").map(line => line.points())
+  line = grid.first_where(ends => ends.all(end => end.y.is_near(beside, 1.0)))
+    else panic("no line is level with {words}")
+  line[0].y
+}
+
+test "read by its own axes, the curve gives each heading's share of the energy" {
+  drawing = drawn(hourly_site(lopsided, each(60.0, 240.0)))
+  (bottom, half, top) = (level(drawing, "0%"), level(drawing, "50%"), level(drawing, "100%"))
+  expect top < half < bottom and half - top == bottom - half
+
+  [left, middle, right] = drawing.all("text", "middle") else panic("there are three headings")
+  best = leading_number(middle.words)
+  expect best == leading_number(drawing.one("text", "turbine").words)
+  expect degrees_apart(leading_number(left.words), best - 60.0) < 1e-9
+  expect degrees_apart(leading_number(right.words), best + 60.0) < 1e-9
+
+  degrees_per_pixel = 120.0 / (right.position().x - left.position().x)
+  curve = drawing.one("polyline", "turbine").points()
+  headings = curve.map(point => best + (point.x - middle.position().x) * degrees_per_pixel)
+  expect (headings[curve.size - 1] - headings[0]).is_near(180.0, 0.2)
+
+  peak = drawing.one("circle", "turbine").position()
+  expect peak.x == middle.position().x and curve.has(peak)
+  for i, point in curve {
+    expect ((bottom - point.y) / (bottom - top)).is_near(plain_share(headings[i]), 0.002)
+    expect point.y >= peak.y
+  }
+}
+
+test "each stream has its own bearing, count, share and peak" {
+  prose = drawn(hourly_site(lopsided, 60.0)).prose()
+  expect prose.ends_with(
+    "Flood toward 052.4° 3 readings (33.3%), peak 2.00 m/s "
+      + "Ebb toward 250.2° 2 readings (22.2%), peak 1.80 m/s "
+      + "Slack, up to 0.25 m/s 4 readings (44.4%) "
+      + "17.8° from opposite Flood and ebb are 162.2° apart."
+  )
+}
+
+test "the chart says which stream it took for the flood" {
+  (degrees, side) = each((0, "northward"), (1, "eastward"), (179, "eastward"))
+  prose = drawn(hourly_site([(2.0, F64(degrees + 180)), (1.0, F64(degrees))])).prose()
+  expect prose.contains("Flood toward {degrees.zero_pad(3)}.0°")
+  expect prose.contains("The flood is assumed to be the {side} stream.")
+}

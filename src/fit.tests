@@ -58,6 +58,33 @@ test "readings at the same two times each day confuse S2 with the steady flow" {
   expect Fit(measure(minutes, tide), [s2, m2]).dropped == [Dropped { rhythm: s2, reason: :hidden }]
 }
 
+// The variances in these two tests were worked out apart from the program.
+test "a rhythm is kept up to ten times the variance that an even record would give it" {
+  // Two visits, a spring tide apart, give 10.12 times with 126 readings each, and 9.97 with 127.
+  (count, fitted) = each((126, 1), (127, 2))
+  visit = List.filled_by(count, i => i * 30)
+  minutes = visit + visit.map(minute => minute + 21_292)
+  expect Fit(measure(minutes, tide), [m2, s2]).fitted.size == fitted
+}
+
+test "a rhythm is dropped if it would give the steady flow over ten times the variance" {
+  // 31 readings each morning give the steady flow 10.16 times, and S2 just 4.99. 32 give it 8.84.
+  (count, fitted) = each((31, 0), (32, 1))
+  minutes = List.filled_by(5 * count, i => i / count * 1440 + i % count * 10)
+  expect Fit(measure(minutes, tide), [s2]).fitted.size == fitted
+}
+
+type PeriodMinutes = Int where 90 <= it <= 20_000
+
+// The claims would allow a program that called every rhythm hidden.
+test "an even record hides no rhythm that it samples three times a cycle" (
+  periods: List<PeriodMinutes>,
+) {
+  listed = List.filled_by(periods.size, i => Rhythm { name: "R{i}", period: 1m * periods[i] })
+  found = Fit(measure(half_hours(0, 7), tide), listed)
+  expect found.dropped.all(drop => drop.reason is not :hidden)
+}
+
 test "two readings fit only a steady flow" {
   found = Fit(measure([0, 100_000], _ => vec2(1.0, 0.0)), [m2, s2])
   expect found.fitted.is_empty() and found.steady.x == 1.0

@@ -16,6 +16,41 @@ test "a flood either side of north averages to north, and not south" {
   expect misalignment(degrees(0.0), degrees(165.0)) == -150
 }
 
+test "a strong reading counts for more than a weak one in its stream's bearing" {
+  // The flood adds up to 3 east and 4 north, and the ebb to 1 west and 0.5 south.
+  flood = [reading(0, 3.0, 90.0), reading(1, 3.5, 0.0), reading(600, 0.5, 0.0)]
+  others = [reading(2, 1.0, 270.0), reading(3, 0.5, 180.0), reading(4, 0.25, 120.0)]
+  sorted = Streams((copy flood[..]) + others, degrees(45.0), 0.25)
+  expect sorted.direction(:flood) == degrees(36.9)
+  expect sorted.direction(:ebb) == degrees(243.4)
+}
+
+test "the velocity varies no more along any line than along the tide's axis" (
+  flows: List<(u8, u16)>,
+) {
+  var readings: List<Reading> = [reading(0, 1.0, 20.0), reading(1, 0.5, 230.0)]
+  for (speed, angle) in flows {
+    readings.push(reading(readings.size, F64(speed) / 50.0, F64(angle)))
+  }
+
+  axis = flood_side(Record(readings), none)
+  most = variance_along(readings, axis.tenths)
+  for angle in 0..180 {
+    expect variance_along(readings, 10 * angle) <= most * 1.000_001  // The axis is rounded to 0.1°.
+  }
+}
+
+fn variance_along(readings: [Reading], tenths: Int) -> F64 {
+  var sum = 0.0, squares = 0.0
+  for one in readings {
+    along = one.speed * (F64(one.toward.tenths - tenths) / 10.0).to_radians().cos()
+    sum += along
+    squares += along * along
+  }
+
+  squares / F64(readings.size) - (sum / F64(readings.size)).powi(2)
+}
+
 test "the flood is the eastward stream unless a rough bearing says otherwise" {
   measured = Record([reading(0, 2.0, 300.0), reading(1, 1.0, 120.0)])
   expect flood_side(measured, none) == degrees(120.0)

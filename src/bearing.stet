@@ -48,6 +48,8 @@ pub fn Bearing.unit(self) -> Vector {
 
 // Turns clockwise, or anticlockwise if `tenths` is negative.
 pub fn Bearing.turned(self, tenths: Int) -> Bearing {
+  claim (@tenths + tenths - result.tenths) % 3600 == 0
+
   Bearing { tenths: (@tenths + tenths).floor_mod(full_turn) }
 }
 

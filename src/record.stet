@@ -27,11 +27,17 @@ fn Convention.destination(self, direction: Bearing) -> Bearing {
 
 // Readings in order of time, no two of which were taken at once.
 pub type Record { pub readonly readings: List<Reading> } where readings.size >= 2
+  claim every j in 0..@readings.size {
+    every i in 0..j { @readings[i].time < @readings[j].time }
+  }
 
 pub fn Record.new(take readings: List<Reading>) -> Record {
   claim if succeeds { is_permutation(result.readings, old readings) }
-  claim if succeeds {
-    every one in result.readings { result.start() <= one.time <= result.end() }
+
+  // Any two or more readings at different times are accepted.
+  spec given = old readings
+  claim if fails {
+    given.size < 2 or any one in given { given.count(other => other.time == one.time) >= 2 }
   }
 
   if readings.size < 2 {
@@ -57,18 +63,47 @@ pub fn Record.length(self) -> Duration {
     any last in @readings { result == last.time - first.time }
   }
 
+  // Nor shorter.
+  claim every first in @readings {
+    every last in @readings { result >= last.time - first.time }
+  }
+
   @end() - @start()
 }
 
 // Returns the time from each reading to the next.
 pub fn Record.steps(self) -> List<Duration> {
+  claim result.size == @readings.size - 1
+  claim every i, step in result {
+    step > 0s and @readings[i].time + step == @readings[i + 1].time
+  }
+
   List.filled_by(@readings.size - 1, i => @readings[i + 1].time - @readings[i].time)
 }
 
 // Returns the median step, which gaps in the record don't disturb.
 pub fn Record.usual_step(self) -> Duration {
+  claim @steps().has(result)
+  claim 2 * @steps().count(step => step < result) < @steps().size
+  claim 2 * @steps().count(step => step > result) <= @steps().size
+
   steps = @steps().sorted()
-  steps[(steps.size - 1) / 2]
+  middle = (steps.size - 1) / 2
+  proof rank_in_sorted(steps, middle)
+  steps[middle]
+}
+
+// Only the steps before this one can be shorter, and only those after it can be longer.
+proof fn rank_in_sorted(steps: [Duration], at: Int) {
+  require 0 <= at < steps.size
+  require every step in steps[..at + 1] { step <= steps[at] }
+  require every step in steps[at..] { step >= steps[at] }
+
+  claim steps.count(step => step < steps[at]) <= at
+  claim steps.count(step => step > steps[at]) < steps.size - at
+
+  count_join(steps[..at], steps[at..], step => step < steps[at])
+  count_join(steps[..at + 1], steps[at + 1..], step => step > steps[at])
 }
 
 // A step that's longer than this is a gap in the record.
@@ -76,6 +111,11 @@ pub fn Record.longest_step(self) -> Duration { max(1h, @usual_step()) }
 
 // A first or last reading that a gap cuts off from the rest is a stray, as when a clock was wrong.
 pub fn Record.length_without_strays(self) -> Duration {
+  spec end_steps = [@steps()[0], @steps()[@readings.size - 2]]
+  claim result.micros()
+    == @length().micros()
+      - end_steps.sum(step => if step > 1h and step > @usual_step() { step.micros() } else { 0 })
+
   longest = @longest_step()
   second = @readings[1].time
   second_last = @readings[@readings.size - 2].time

@@ -15,10 +15,28 @@ pub spec fn Fit.accounts_for(self, listed: [Rhythm]) -> Bool {
   }
 }
 
+// The record is enough for all that's fitted, even without its strays.
+pub spec fn Fit.is_supported_by(self, measured: Record) -> Bool {
+  kept = @fitted.map(one => one.rhythm)
+  length = measured.length_without_strays()
+  rhythms.are_separate(kept, length)
+    and every rhythm in kept { rhythms.can_follow(rhythm, length, measured.usual_step()) }
+}
+
+pub spec fn Fit.has_true_reasons(self, measured: Record, listed: [Rhythm]) -> Bool {
+  kept = @fitted.map(one => one.rhythm)
+  every drop in @dropped {
+    rhythms.is_fair(drop, kept, measured.length(), measured.usual_step())
+      and rhythms.gave_way_to_earlier(drop, listed)
+  }
+}
+
 pub fn Fit.new(measured: Record, listed: [Rhythm]) -> Fit {
   // Two rhythms too close to separate in this record are never both fitted.
   claim rhythms.are_separate(result.fitted.map(one => one.rhythm), measured.length())
+  claim result.is_supported_by(measured)
   claim result.accounts_for(listed)
+  claim result.has_true_reasons(measured, listed)
 
   equations = Equations(measured, listed)
   sampling = Sampling {

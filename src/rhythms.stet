@@ -69,6 +69,10 @@ pub spec fn are_separate(kept: [Rhythm], length: Duration) -> Bool {
 // the readings are enough for a set of rhythms, which the length alone can't if there are gaps.
 pub fn choose(listed: [Rhythm], sampling: Sampling, can_fit: fn([Rhythm]) -> Bool) -> Choice {
   claim are_separate(result.kept, sampling.length)
+  claim are_separate(result.kept, sampling.length_without_strays)
+  claim every rhythm in result.kept {
+    can_follow(rhythm, sampling.length_without_strays, sampling.step)
+  }
 
   // No rhythm goes missing, and none is made up.
   claim result.kept.size + result.dropped.size == listed.size
@@ -76,10 +80,14 @@ pub fn choose(listed: [Rhythm], sampling: Sampling, can_fit: fn([Rhythm]) -> Boo
     result.kept.has(rhythm) or any drop in result.dropped { drop.rhythm == rhythm }
   }
 
-  claim every drop in result.dropped { is_fair(drop, result.kept, sampling) }
+  claim every drop in result.dropped { is_fair(drop, result.kept, sampling.length, sampling.step) }
+  claim every drop in result.dropped { gave_way_to_earlier(drop, listed) }
 
   var kept = List<Rhythm>(), dropped = List<Dropped>()
-  for rhythm in listed {
+  for at, rhythm in listed {
+    invariant every one in kept { listed[..at].has(one) }
+    invariant every drop in dropped { gave_way_to_earlier(drop, listed) }
+
     if objection(rhythm, kept, sampling) is some(reason) {
       dropped.push(Dropped { rhythm, reason })
     } else if can_fit((copy kept) + [rhythm]) {
@@ -109,14 +117,24 @@ fn rival_of(rhythm: Rhythm, kept: [Rhythm], length: Duration) -> Rhythm? {
   kept.first_where(other => not can_separate(other.period, rhythm.period, length))
 }
 
+// The record holds a whole cycle of the rhythm, and more than two readings in each.
+pub spec fn can_follow(rhythm: Rhythm, length: Duration, step: Duration) -> Bool {
+  2 * step.micros() < rhythm.period.micros() <= length.micros()
+}
+
 // Whether the reason that the user is given is true. Only `can_fit` knows that of `:hidden`.
-spec fn is_fair(drop: Dropped, kept: [Rhythm], sampling: Sampling) -> Bool {
+pub spec fn is_fair(drop: Dropped, kept: [Rhythm], length: Duration, step: Duration) -> Bool {
   period = drop.rhythm.period
   match drop.reason {
-    :too_slow => period > sampling.length
-    :too_fast => period.micros() <= 2 * sampling.step.micros()
-    :too_close(rival) =>
-      kept.has(rival) and not gains_a_cycle(rival.period, period, sampling.length)
+    :too_slow => period > length
+    :too_fast => period.micros() <= 2 * step.micros()
+    :too_close(rival) => kept.has(rival) and not gains_a_cycle(rival.period, period, length)
     :hidden => true
   }
+}
+
+// Of two close rhythms, it's the later in the list that's dropped.
+pub spec fn gave_way_to_earlier(drop: Dropped, listed: [Rhythm]) -> Bool {
+  :too_close(rival) = drop.reason else return true
+  any at in 0..listed.size { listed[at] == drop.rhythm and listed[..at].has(rival) }
 }

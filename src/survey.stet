@@ -24,7 +24,9 @@ pub fn Survey.new(take measured: Record, listed: [Rhythm], settings: Settings) -
     rhythms.are_separate(result.fit.fitted.map(one => one.rhythm), (old measured).length())
   }
 
+  claim if succeeds { result.fit.is_supported_by(old measured) }
   claim if succeeds { result.fit.accounts_for(listed) }
+  claim if succeeds { result.fit.has_true_reasons(old measured, listed) }
   claim if succeeds {
     is_permutation(
       result.streams.flood + result.streams.ebb + result.streams.slack,

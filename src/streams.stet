@@ -59,19 +59,26 @@ fn stream_of(reading: Reading, floodward: Bearing, slack_speed: Speed) -> Stream
   if -quarter_turn <= floodward.turn_to(reading.toward) < quarter_turn { :flood } else { :ebb }
 }
 
+pub proof fn other_side_swaps_streams(reading: Reading, floodward: Bearing, slack_speed: Speed) {
+  claim (stream_of(reading, floodward, slack_speed) is :flood)
+    == (stream_of(reading, floodward.opposite(), slack_speed) is :ebb)
+}
+
+// Only slow water is slack, and no water is put in a stream that it runs against.
+pub spec fn Streams.are_split_by(self, floodward: Bearing, slack_speed: Speed) -> Bool {
+  every one in @slack { one.speed <= slack_speed }
+    and every one in @flood {
+      one.speed > slack_speed and floodward.angle_to(one.toward) <= 900
+    }
+    and every one in @ebb {
+      one.speed > slack_speed and floodward.angle_to(one.toward) >= 900
+    }
+}
+
 pub fn Streams.new(readings: [Reading], floodward: Bearing, slack_speed: Speed) -> Streams {
   // Each reading appears in exactly one of flood, ebb or slack.
   claim is_permutation(result.flood + result.ebb + result.slack, readings)
-
-  // Only slow water is slack, and no water is put in a stream that it runs against.
-  claim every one in result.slack { one.speed <= slack_speed }
-  claim every one in result.flood {
-    one.speed > slack_speed and floodward.angle_to(one.toward) <= 900
-  }
-
-  claim every one in result.ebb {
-    one.speed > slack_speed and floodward.angle_to(one.toward) >= 900
-  }
+  claim result.are_split_by(floodward, slack_speed)
 
   var sorted = Streams { flood: [], ebb: [], slack: [] }
   for reading in readings {

@@ -8,14 +8,15 @@ import ./turbine { Energy }
 
 pub data Settings { rough_flood: Bearing?, slack_speed: Speed }
 
-pub data Survey {
-  settings: Settings,
-  fit: Fit,
-  floodward: Bearing,  // The end of the tide's axis that the flood goes toward.
-  streams: Streams,
-  heading: Bearing?,
-  energy: Energy,
-  measured: Record,
+// Other modules can't make or change one, so the claims of `Survey.new` hold of every chart.
+pub type Survey {
+  pub readonly settings: Settings,
+  pub readonly fit: Fit,
+  pub readonly floodward: Bearing,  // The end of the tide's axis that the flood goes toward.
+  pub readonly streams: Streams,
+  pub readonly heading: Bearing?,
+  pub readonly energy: Energy,
+  pub readonly measured: Record,
 }
 
 pub fn Survey.new(take measured: Record, listed: [Rhythm], settings: Settings) -> Survey {
@@ -35,10 +36,20 @@ pub fn Survey.new(take measured: Record, listed: [Rhythm], settings: Settings) -
   }
 
   claim if succeeds and result.heading is some(best) {
-    every other: Bearing { not (result.energy.at(other) > result.energy.at(best)) }
+    every other: Bearing { result.energy.at(other) <= result.energy.at(best) }
   }
 
-  claim if settings.rough_flood is none { succeeds }
+  claim if succeeds { (result.heading is none) == (result.energy.available == 0.0) }
+  claim if succeeds and result.heading is some(best) { best.angle_to(result.floodward) <= 900 }
+  claim if succeeds {
+    result.streams.are_split_by(result.floodward, settings.slack_speed)
+  }
+
+  claim if succeeds and settings.rough_flood is some(rough) {
+    result.floodward.angle_to(rough) <= 800
+  }
+
+  claim if settings.rough_flood is none { succeeds and result.floodward.tenths < 1800 }
 
   floodward = flood_side(measured, settings.rough_flood)
   energy = Energy(measured)

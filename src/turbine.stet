@@ -5,10 +5,13 @@ import ./record { Record }
 
 const seawater_density = 1025.0  // kg/m³
 
-// Energies are in kilowatt-hours for each square metre of rotor, over the whole record.
+// Energies are in kilowatt-hours for each square metre of rotor, over the whole record. The bound
+// also rules out NaN, which would win the search for the best heading, since nothing is above it.
+type KilowattHours = F64 where it >= 0.0
+
 pub type Energy {
   // There's one for each tenth of a degree up to 180°, after which they repeat.
-  by_heading: List<F64>,
+  by_heading: List<KilowattHours>,
   // What a turbine would capture if it always turned to face the flow.
   pub readonly available: F64,
 } where by_heading.size == half_turn
@@ -43,7 +46,7 @@ pub fn Energy.new(measured: Record) -> Energy {
       captured += energy * share_at_angle[(toward - heading).abs()]
     }
 
-    captured
+    KilowattHours.of(captured) else panic("no speed, time or share is negative")
   })
 
   Energy { by_heading, available: math.sum(by_bearing) }
@@ -55,7 +58,14 @@ pub fn Energy.at(self, heading: Bearing) -> F64 { @by_heading[heading.tenths % h
 pub fn Energy.best_heading(self, floodward: Bearing) -> Bearing? {
   claim (result is none) == (@available == 0.0)
   claim if result is some(best) {
-    every other: Bearing { not (@at(other) > @at(best)) }
+    every other: Bearing { @at(other) <= @at(best) }
+  }
+
+  // In a tie, the axis that comes first clockwise from north wins.
+  claim if result is some(best) {
+    every other: Bearing {
+      if other.tenths < best.tenths % 1800 { @at(other) < @at(best) }
+    }
   }
 
   claim if result is some(best) { best.angle_to(floodward) <= 900 }

@@ -31,6 +31,18 @@ Options is cli.Cli {
 // Each holds the message for the user.
 type Failure = bad_data(Text) | bad_arguments(Text) | lost_output(Text)
 
+// The chart is never saved over an input, and nothing else is written to a file.
+claim before io.save_or_print(out, _) {
+  if out is some(chart) {
+    any cli.read<Options>(_, _, _, _, _) returned options {
+      io.is_same_file(options.readings.path(), chart) returned false
+        and io.is_same_file(options.periods.path(), chart) returned false
+    }
+  }
+}
+
+claim never uses files except [io.read_text, io.is_same_file, io.save_or_print]
+
 fn read_input(file: cli.File, out: cli.File?) -> Text {
   text = io.read_text(file.path()) catch e { fail Failure.bad_arguments("{e}") }
   chart = out else return text

@@ -180,6 +180,19 @@ test "the chart is saved, but never over an input" with scenarios {
   })
 }
 
+test "a bad reading stops the run, and leaves an earlier chart alone" with scenarios {
+  with_tool(() => {
+    write_file("chart.svg", "earlier")
+    write_file("in", "{readings}\n2026-03-02 01:00,50.001,60\n")
+    expect run_command("in periods -o chart.svg") == CommandResult {
+      exit_code: 1,
+      stderr: "tidal: in: line 13: the speed must be from 0 to 50 metres a second\n",
+    }
+
+    expect read_file("chart.svg") == "earlier"
+  })
+}
+
 test "each kind of failure has its message and exit code" with scenarios {
   with_tool(() => {
     write_file("bad", "name,hours\nM2,soon\n")

@@ -7,3 +7,15 @@ python3 "$examples/make_readings.py" > readings.csv
 "$PROGRAM" readings.csv "$examples/periods.csv" --flood 60 -o chart.svg
 "$PROGRAM" readings.csv "$examples/periods.csv" --flood 60 | cmp - chart.svg
 grep -qF '4,321 readings over 30.00 days' chart.svg
+
+# A link to an input is still that input.
+cp readings.csv original.csv
+ln -s readings.csv symbolic.svg
+ln readings.csv hard.svg
+for link in symbolic.svg hard.svg; do
+  status=0
+  "$PROGRAM" readings.csv "$examples/periods.csv" -o "$link" 2> error || status=$?
+  test "$status" = 2
+  grep -qF 'the chart would overwrite readings.csv' error
+  cmp readings.csv original.csv
+done

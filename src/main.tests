@@ -89,6 +89,7 @@ test "the panels give the heading, its energy and each stream's figures" with sc
       "Flood toward 060.0°",
       "Ebb toward 250.0°",
       "3 readings (27.3%), peak 2.00 m/s",
+      "Slack, up to 0.25 m/s",
       "5 readings (45.5%)",
       "10.0° from opposite",
       "The flood is assumed",

@@ -1,3 +1,5 @@
+import random
+
 const first_rows = "time,speed,direction\n2026-03-01T00:00:00Z,1.5,70\n"
 
 test "columns are found by name, and readings are put in order of time" {
@@ -8,6 +10,35 @@ test "columns are found by name, and readings are put in order of time" {
     == "1 070.5°, 2 250.0°, 0 000.0°"
   expect parsed.length() == 5h
   expect parsed.usual_step() == 20m
+}
+
+test "every row becomes one reading, with its own speed and bearing" (
+  flows: List<(Speed, Bearing)>,
+  convention: Convention,
+  seed: u8,
+) {
+  var expected = List<Reading>(), rows = List<Text>()
+  for i, (speed, toward) in flows + [(0.0, bearing.north), (50.0, bearing.north)] {
+    taken = Moment.epoch() + 250ms * (i * i)
+    tenths = (toward.tenths + if convention is :from { 1800 } else { 0 }) % 3600
+    expected.push(Reading { time: taken, speed, toward })
+    rows.push("{taken},{speed},{F64(tenths) / 10.0}")
+  }
+
+  var rng = random.new(seed)
+  rng.shuffle(edit rows)
+  expect parse("time,speed,direction\n{rows.join("\n")}", convention).readings == expected
+}
+
+test "a spreadsheet's byte-order mark and blank lines lose no reading" {
+  expect parse("\u{FEFF}{first_rows}\n2026-03-01 00:10,1,70\n\n", :toward).readings.size == 2
+}
+
+test "a decimal comma or a second column of speeds is refused, and not misread" {
+  expect parse("{first_rows}2026-03-01 00:10,1,5,70", :toward) fails Invalid { .. }
+
+  twice = "time,speed,direction,Speed\n2026-03-01 00:00,1,70,2\n2026-03-01 00:10,1,70,2"
+  expect parse(twice, :toward) fails Invalid { .. }
 }
 
 test "water that comes from the west goes east" {

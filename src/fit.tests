@@ -58,7 +58,15 @@ test "readings at the same two times each day confuse S2 with the steady flow" {
   expect Fit(measure(minutes, tide), [s2, m2]).dropped == [Dropped { rhythm: s2, reason: :hidden }]
 }
 
-// The variances in these two tests were worked out apart from the program.
+// Rounding leaves such equations with a tiny pivot, which may have either sign.
+test "two points of a cycle never give an ellipse, however often they're measured" {
+  days = each(2..20)
+  apart = each(10, 70, 200)
+  minutes = List.filled_by(2 * days, i => i / 2 * 1440 + i % 2 * apart)
+  expect Fit(measure(minutes, tide), [s2]).dropped == [Dropped { rhythm: s2, reason: :hidden }]
+}
+
+// The variances in these three tests were worked out apart from the program.
 test "a rhythm is kept up to ten times the variance that an even record would give it" {
   // Two visits, a spring tide apart, give 10.12 times with 126 readings each, and 9.97 with 127.
   (count, fitted) = each((126, 1), (127, 2))
@@ -72,6 +80,14 @@ test "a rhythm is dropped if it would give the steady flow over ten times the va
   (count, fitted) = each((31, 0), (32, 1))
   minutes = List.filled_by(5 * count, i => i / count * 1440 + i % count * 10)
   expect Fit(measure(minutes, tide), [s2]).fitted.size == fitted
+}
+
+test "a rhythm is dropped if it would give an earlier one over ten times the variance" {
+  // In two visits of eight days, N2 has 7.38 times, but gives M2 10.25. With nine, M2 has 7.00.
+  (days, fitted) = each((8, 2), (9, 3))
+  n2 = Rhythm { name: "N2", period: 45_576s }  // 12.66 hours
+  minutes = half_hours(0, days) + half_hours(28, 28 + days)
+  expect Fit(measure(minutes, tide), [m2, s2, n2]).fitted.size == fitted
 }
 
 type PeriodMinutes = Int where 90 <= it <= 20_000

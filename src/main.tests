@@ -146,6 +146,29 @@ test "the chart describes what was fitted, and names what was dropped" with scen
   })
 }
 
+test "if every rhythm is dropped, each is named, and the rest is still drawn" with scenarios {
+  with_tool(() => {
+    write_file("periods", "name,hours\nMf,327.86\nM8,3.1\n")
+    svg = chart()
+    expect readings_drawn(svg) == [3, 3, 5]
+    for words in [
+      "Rhythms: 0 fitted", "Dropped Mf", "Dropped M8", "Flood 060.0°", "Turbine 065.0°",
+    ] {
+      expect svg.contains(">{words}")
+    }
+  })
+}
+
+test "the chart says what it shows, what its bearings mean and what it counts as slack"
+    with scenarios {
+  with_tool(() => {
+    svg = chart("--slack 1.8 --directions {each("toward", "from")}")
+    expect svg.contains(">11 readings over 1.00 days, from 2026-03-01 to 2026-03-02 UTC.")
+    expect svg.contains("Bearings show where the water is going, clockwise from north.")
+    expect svg.contains(">Slack, up to 1.8 m/s<")
+  })
+}
+
 type TenthsOfHour = Int where 1 <= it <= 300
 
 test "every rhythm has either a card or a note" (tenths: List<TenthsOfHour>) with scenarios {

@@ -47,6 +47,10 @@ test "a list with a mistake is refused" {
   }
 
   expect parse("name,hours\nM2,12\nM2,6") fails Invalid { message: "line 3: M2 is listed twice" }
+  expect parse("name,hours\nM2,12\nK1,24\nM2,6") fails Invalid {
+    message: "line 4: M2 is listed twice",
+  }
+
   expect parse("name,hours\n ,12") fails Invalid { message: "line 2: the rhythm needs a name" }
   expect parse("name,hours\n") fails Invalid { message: "no rhythms are listed" }
 }

@@ -95,6 +95,12 @@ test "a lone reading among millions still shows, and a crowd is darker" {
   expect drawn.shapes.map(dot => dot.number("fill-opacity")) == [0.63, 0.05]  // 0.63 is 1 - 1/e.
 }
 
+test "a short record's dots are solid, and a long one's are fainter" {
+  (count, opacity) = each((10, 1.0), (4800, 0.5))
+  plot = Plot(hourly_site(List.filled(count - 3, (2.0, 60.0)) + [(2.0, 240.0)]))
+  expect plot.drawing.one("circle", "cloud ebb").number("fill-opacity") == opacity
+}
+
 test "each stream's arrow, arrowhead and label are where its water goes" {
   (flood, ebb) = each((60, 250), (150, 315), (200, 5), (350, 175))
   plot = Plot(hourly_site([(2.0, F64(flood)), (1.5, F64(ebb))], F64(flood)))
@@ -145,6 +151,17 @@ test "the turbine's axis splits equal streams, and is labelled at the flood's en
   expect plot.degrees_off(ends[1], degrees) < 0.05
   expect plot.degrees_off(plot.drawing.label("Turbine {heading.zero_pad(3)}.0°").middle(), degrees)
     < 5.0
+}
+
+test "the turbine's label runs upright along its axis, clear of the flood's arrow" {
+  (heading, slope) = each((65.0, -25.0), (140.0, 50.0), (245.0, -25.0), (320.0, 50.0))
+  lean = each(-10.0, 10.0)
+  plot = Plot(hourly_site([(2.0, heading + lean), (2.0, heading + 180.0 - lean)], heading))
+  text = plot.drawing.one("text", "turbine")
+  numbers = text.attributes["transform"].trim_prefix("rotate(").trim_suffix(")").words()
+  [turn, x, y] = numbers.map(leading_number) else panic("a rotation has an angle and a centre")
+  expect turn == slope and (vec2(x, y) - text.middle()).length() < 0.2
+  expect plot.degrees_off(text.middle(), heading + lean) > 12.0
 }
 
 test "the turbine's axis follows the energy, and not the tide's axis or the flood" {

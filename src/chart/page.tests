@@ -44,7 +44,8 @@ test "each dropped rhythm has a line to itself, clear of the compass and the car
   notes = page.all("text").filter(text => text.words.starts_with("Dropped"))
   expect notes.size == 10
 
-  var above = rim.position().y + rim.number("r")
+  var above = page.label("Rhythms: 10 fitted, 10 dropped").position().y
+  expect above > rim.position().y + rim.number("r")
   for i, note in notes {
     expect note.words.starts_with("Dropped R{10 + i} (")
     expect note.position().y >= above + 13.0

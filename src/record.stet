@@ -101,9 +101,6 @@ proof fn rank_in_sorted(steps: [Duration], at: Int) {
 
   claim steps.count(step => step < steps[at]) <= at
   claim steps.count(step => step > steps[at]) < steps.size - at
-
-  count_join(steps[..at], steps[at..], step => step < steps[at])
-  count_join(steps[..at + 1], steps[at + 1..], step => step > steps[at])
 }
 
 // A step that's longer than this is a gap in the record.

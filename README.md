@@ -38,19 +38,44 @@ if the chart can't be written.
 
 ## What's proved
 
-- Any two fitted rhythms drift at least a whole cycle apart over the record (the Rayleigh criterion).
-- Every listed rhythm is either fitted or dropped. One that's dropped as too close really is too
-  close to one that was kept.
+These hold of the figures that the chart is drawn from. The proofs begin once the files' rows have
+been parsed, and stop before anything is drawn. They don't rule out a panic.
+
+- Any two fitted rhythms drift at least a whole cycle apart over the record (the Rayleigh criterion),
+  and each completes a cycle in it. That's so even without a lone stray reading at either end.
+- A fitted rhythm's period is more than twice the median time between readings.
+- Every listed rhythm is either fitted or dropped. One that's dropped as too slow or too fast really
+  is, and one that's dropped as too close really is too close to a fitted one that's listed earlier.
+  The fourth reason, that the readings are too few or too patchy, is only tested. So it isn't proved
+  that a rhythm is fitted whenever it could be.
+- Any two or more readings at different times make a record, which has all of them in order of time.
 - Each reading is in exactly one of flood, ebb or slack. It's slack just when it's slow enough, and
-  otherwise it's within 90° of its stream's end of the tide's axis.
-- The angle from opposite is exactly what the flood's and the ebb's bearings make it.
-- No heading, to a tenth of a degree, has a higher computed energy than the one that's chosen.
+  otherwise it's within 90° of its stream's end of the tide's axis. Taking the other end as the flood
+  swaps the two streams. Finding that axis is only tested.
+- The flood's end of the axis is within 80° of `--flood`. Without that, it's eastward or due north.
+- The angle from opposite is exactly what the flood's and the ebb's bearings make it. Finding those
+  bearings is only tested.
+- No heading, to a tenth of a degree, has a higher computed energy than the one that's chosen, and
+  one is chosen unless there's no energy. It's given by its end on the flood's side, and a tie goes
+  to the first axis clockwise from north. Computing the energies is only tested.
+
+It's also proved that the chart is the only file that's written, and that it's saved only after the
+system has said that `-o` is neither input. That doesn't cover a file that's moved there in between.
+
+## What's checked as it runs
+
+Every speed is from 0 to 50 m/s, every period is positive, and no heading's energy is negative or NaN.
 
 ## What's only tested
 
+- That bearings show where the water is going, from the file to the drawing.
 - The fit. It recovers known ellipses, and on noise it leaves the least squared error.
-- Dropping a rhythm that gaps in the record hide, and keeping the ones that they don't.
-- The energy at each heading, against a plain sum over the readings.
-- Finding the tide's axis and each stream's bearing, and that bearings show where the water goes.
-- Reading the files, and drawing the chart, including that it shows every reading and names every
-  rhythm.
+- Dropping a rhythm that gaps in the record hide, just either side of the limit on noise, and that an
+  even record hides none that it samples three times a cycle.
+- The energy at each heading, and the tide's axis, against plain sums over the readings.
+- Each stream's bearing, on worked examples.
+- Reading the files, including that every row becomes one reading.
+- The drawing. Tests read the SVG back by its own scales: each reading's dot, each ellipse and the way
+  that it turns, the arrows, the shaded angle, the turbine's axis, the energy curve and the printed
+  figures. Every rhythm is named, and labels are anchored on the page. No test renders it, so how
+  wide the text comes out in a viewer's font isn't checked.

@@ -45,6 +45,11 @@ test "a stray reading at either end doesn't make a week long enough" {
   expect found.dropped == [s2, fortnightly].map(rhythm => Dropped { rhythm, reason: :hidden })
 }
 
+test "two readings from before the clock was set don't make a week long enough" {
+  found = Fit(measure(half_hours(0, 7) + [-400 * 1440, -400 * 1440 + 30], tide), [m2, s2])
+  expect found.dropped == [Dropped { rhythm: s2, reason: :hidden }]
+}
+
 // M2 and S2 take 354.86 hours to separate.
 test "a stray reading changes nothing at the edge of a long enough record" {
   strays: List<Int> = each([], [-61], [355 * 60 + 61], [-400 * 1440, 40 * 1440])

@@ -50,6 +50,24 @@ test "two readings from before the clock was set don't make a week long enough" 
   expect found.dropped == [Dropped { rhythm: s2, reason: :hidden }]
 }
 
+type StrayCount = Int where 0 <= it <= 12
+
+// However far off they are, and whether they're together or scattered.
+test "a few readings a week or more away never make a week long enough" (
+  early: StrayCount,
+  late: StrayCount,
+  minutes_away: u16,
+  is_scattered: Bool,
+) {
+  away = 7 * 1440 + Int(minutes_away)
+  apart = if is_scattered { away } else { 30 }
+  var minutes = half_hours(0, 7)
+  for i in 0..early { minutes.push(-away - i * apart) }
+  for i in 0..late { minutes.push(7 * 1440 + away + i * apart) }
+
+  expect Fit(measure(minutes, tide), [m2, s2]).dropped.map(drop => drop.rhythm) == [s2]
+}
+
 // M2 and S2 take 354.86 hours to separate.
 test "a stray reading changes nothing at the edge of a long enough record" {
   strays: List<Int> = each([], [-61], [355 * 60 + 61], [-400 * 1440, 40 * 1440])

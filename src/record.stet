@@ -108,10 +108,16 @@ pub fn Record.longest_step(self) -> Duration { max(1h, @usual_step()) }
 
 // A first or last reading that a gap cuts off from the rest is a stray, as when a clock was wrong.
 pub fn Record.length_without_strays(self) -> Duration {
-  spec end_steps = [@steps()[0], @steps()[@readings.size - 2]]
+  spec all_steps = @steps()
+  spec most = max(1h, @usual_step()).micros()
+
+  // A few readings never make a record long. A gap adds nothing unless, on each side of it, there's
+  // one step for every five hours of the gap (or five usual steps, if that's longer).
+  claim result.micros() <= range_list(0, all_steps.size).sum(i => most_added(all_steps, i, most))
+
+  // Nothing but a gap is ever left out.
   claim result.micros()
-    == @length().micros()
-      - end_steps.sum(step => if step > 1h and step > @usual_step() { step.micros() } else { 0 })
+    >= all_steps.sum(step => if step.micros() <= most { step.micros() } else { 0 })
 
   longest = @longest_step()
   second = @readings[1].time
@@ -119,6 +125,12 @@ pub fn Record.length_without_strays(self) -> Duration {
   start = if second - @start() > longest { second } else { @start() }
   end = if @end() - second_last > longest { second_last } else { @end() }
   end - start
+}
+
+spec fn most_added(steps: [Duration], at: Int, longest: Int) -> Int {
+  step = (steps.get(at) else 0s).micros()
+  beyond = min(at, steps.size - 1 - at)
+  if step <= max(longest, 5 * longest * beyond) { step } else { 0 }
 }
 
 // Loggers often leave out the offset, which is then UTC, and the seconds.

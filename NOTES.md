@@ -6,10 +6,11 @@
   (northward, if the tide runs due north and south), and the chart says that this was assumed.
 - **Which of two close rhythms is dropped?** The one that's later in the list, so the list should
   begin with the strongest. A record that can't separate them can't say which is stronger.
-- **How long is a record with gaps?** From its first reading to its last, leaving out a lone stray
-  at either end. Two or more readings beyond a gap count as a second visit, and then only the limit
-  on noise (below) stands between close rhythms. So a week, and two readings a month later, fits
-  both M2 and S2. The spec doesn't say how much of a second visit is enough.
+- **How long is a record with gaps?** From its first reading to its last, less each gap that's over
+  five times as long as the time that the readings cover before it, or after it. So a few readings
+  with wrong dates add next to nothing, while a second visit of a day bridges up to five days. The
+  spec doesn't say how much of a second visit is enough. Counting no gap at all would be safer, but
+  would drop rhythms from a meter that records in bursts or only by day.
 - **What kind of turbine?** One that works both ways along a fixed axis, and whose power goes with
   the cube of the flow along that axis. It has no cut-in speed, rated power or losses.
 - **What about a missing value?** A row with a blank or impossible value stops the run, since
@@ -35,8 +36,8 @@
   time between readings.
 - It's dropped too if, at the times of the readings, fitting it would make any part of the fit more
   than ten times as sensitive to noise (in variance) as an even record would.
-- One stray reading, early or late, doesn't make a record long enough. A stray is a first or last
-  reading that's further from the rest than both an hour and the median step.
+- A gap is a step between readings that's longer than both an hour and the median step. In the time
+  that readings cover, it counts as the longer of those two.
 - A dropped rhythm never causes another to be dropped. If all are dropped, the rest is still drawn.
 - The tide's axis is the line along which the velocity varies most. `--flood` only chooses one of
   its ends, and is refused if it's more than 80° from both.

@@ -42,7 +42,9 @@ These hold of the figures that the chart is drawn from. The proofs begin once th
 been parsed, and stop before anything is drawn. They don't rule out a panic.
 
 - Any two fitted rhythms drift at least a whole cycle apart over the record (the Rayleigh criterion),
-  and each completes a cycle in it. That's so even without a lone stray reading at either end.
+  and each completes a cycle in it. That's so even without the gaps that have too few readings
+  beyond them: a lone reading bridges no gap, and each further one at most five hours (or five median
+  steps, if that's longer). Just which other gaps count is only tested.
 - A fitted rhythm's period is more than twice the median time between readings.
 - Every listed rhythm is either fitted or dropped. One that's dropped as too slow or too fast really
   is, and one that's dropped as too close really is too close to a fitted one that's listed earlier.

@@ -68,6 +68,16 @@ test "a few readings a week or more away never make a week long enough" (
   expect Fit(measure(minutes, tide), [m2, s2]).dropped.map(drop => drop.rhythm) == [s2]
 }
 
+test "16 days separate M2 and S2 despite an outage, bursts, or readings only by day" {
+  whole = half_hours(0, 16)
+  minutes = each(
+    half_hours(0, 3) + half_hours(7, 16),
+    List.filled_by(16 * 8 * 3, i => i / 3 * 180 + i % 3),
+    whole.filter(minute => minute % 1440 < 720),
+  )
+  expect Fit(measure(minutes, tide), [m2, s2]).dropped.is_empty()
+}
+
 // M2 and S2 take 354.86 hours to separate.
 test "a stray reading changes nothing at the edge of a long enough record" {
   strays: List<Int> = each([], [-61], [355 * 60 + 61], [-400 * 1440, 40 * 1440])

@@ -7,6 +7,10 @@ import ./sheet { Invalid }
 // missing value, such as 99 or 9999, whose cube would decide the turbine's heading by itself.
 const max_speed = 50.0
 
+// A gap counts toward a record's length if it's at most this many times as long as the time that
+// the readings cover on each side of it. The spec gives no figure, so NOTES.md asks the owner.
+const max_gap_ratio = 5
+
 pub type Speed = F64 where 0.0 <= it <= max_speed
 
 pub data Reading { time: Moment, speed: Speed, toward: Bearing }
@@ -106,7 +110,14 @@ proof fn rank_in_sorted(steps: [Duration], at: Int) {
 // A step that's longer than this is a gap in the record.
 pub fn Record.longest_step(self) -> Duration { max(1h, @usual_step()) }
 
-// A first or last reading that a gap cuts off from the rest is a stray, as when a clock was wrong.
+// The time that the readings stand for, in which a gap counts as just the longest step.
+pub fn Record.time_covered(self) -> Duration {
+  longest = @longest_step().micros()
+  1us * @steps().sum(step => min(step.micros(), longest))
+}
+
+// Leaves out each gap that has too little beyond it to be a second visit, as when a few readings
+// were taken before the clock was set.
 pub fn Record.length_without_strays(self) -> Duration {
   spec all_steps = @steps()
   spec most = max(1h, @usual_step()).micros()
@@ -120,17 +131,35 @@ pub fn Record.length_without_strays(self) -> Duration {
     >= all_steps.sum(step => if step.micros() <= most { step.micros() } else { 0 })
 
   longest = @longest_step()
-  second = @readings[1].time
-  second_last = @readings[@readings.size - 2].time
-  start = if second - @start() > longest { second } else { @start() }
-  end = if @end() - second_last > longest { second_last } else { @end() }
-  end - start
+  var length = 0s, covered_before = 0s, covered_after = @time_covered()
+  for at, step in @steps() {
+    invariant 0s <= length <= @readings[at].time - @start()
+    invariant 0 <= covered_before.micros() <= most * at
+    invariant covered_after.micros() <= all_steps[at..].sum(one => min(one.micros(), most))
+    invariant length.micros() <= range_list(0, at).sum(i => most_added(all_steps, i, most))
+    invariant length.micros()
+      >= all_steps[..at].sum(one => if one.micros() <= most { one.micros() } else { 0 })
+
+    covered = min(step, longest)
+    covered_after -= covered
+    proof cover_is_bounded(all_steps[at + 1..], most)
+    if step <= max(longest, min(covered_before, covered_after) * max_gap_ratio) { length += step }
+    covered_before += covered
+  }
+
+  length
 }
 
 spec fn most_added(steps: [Duration], at: Int, longest: Int) -> Int {
   step = (steps.get(at) else 0s).micros()
   beyond = min(at, steps.size - 1 - at)
   if step <= max(longest, 5 * longest * beyond) { step } else { 0 }
+}
+
+proof fn cover_is_bounded(steps: [Duration], longest: Int) {
+  claim steps.sum(step => min(step.micros(), longest)) <= longest * steps.size
+
+  if steps.size > 0 { cover_is_bounded(steps[..steps.size - 1], longest) }
 }
 
 // Loggers often leave out the offset, which is then UTC, and the seconds.

@@ -1,4 +1,5 @@
 import random
+import ./samples { half_hours }
 
 const first_rows = "time,speed,direction\n2026-03-01T00:00:00Z,1.5,70\n"
 
@@ -76,4 +77,16 @@ test "a file that isn't one meter's record is refused" {
   }
 
   expect parse(each("", "{first_rows}2026-03-01 00:10,1"), :toward) fails Invalid { .. }
+}
+
+fn taken_at(minutes: [Int]) -> Record {
+  Record(minutes.map(minute => samples.reading(minute, 1.0, 0.0)))
+}
+
+test "a gap counts toward the length if it's at most five times the shorter visit" {
+  (gap_minutes, length) = each((5 * 1440, 24h * 13), (5 * 1440 + 1, 24h * 8))
+  week = half_hours(-7, 0) + [0]
+  day = (half_hours(0, 1) + [1440]).map(minute => minute + gap_minutes)
+  order = each(1, -1)
+  expect taken_at((week + day).map(minute => order * minute)).length_without_strays() == length
 }

@@ -106,7 +106,7 @@ fn objection(rhythm: Rhythm, kept: [Rhythm], sampling: Sampling) -> Reason? {
 
   if rival_of(rhythm, kept, sampling.length) is some(rival) { return :too_close(rival) }
 
-  // A stray reading makes a record longer, but does next to nothing to tell rhythms apart.
+  // Stray readings make a record longer, but do next to nothing to tell rhythms apart.
   length = sampling.length_without_strays
   if rhythm.period > length or rival_of(rhythm, kept, length) is not none { return :hidden }
 

@@ -1,3 +1,6 @@
+import ../record { Record }
+import ../samples { reading }
+import ../survey { Settings }
 import ./reader { Drawing, degrees_apart, leading_number }
 import ./sites { hourly_site }
 
@@ -32,6 +35,18 @@ test "the heading comes with its energy, and that energy's share of all there wa
       + "That's 69.5% of what it would get by turning to face the flow."
   )
   expect drawn(hourly_site(lopsided, 240.0)).one("text", "turbine").words == "231.9° / 051.9°"
+}
+
+// Water at a steady 2 m/s carries 4.1 kW through each m².
+fn steady_site(minutes: [Int]) -> Survey {
+  measured = Record(minutes.map(minute => reading(minute, 2.0, 60.0)))
+  Survey(measured, [], Settings { rough_flood: none, slack_speed: 0.25 })
+}
+
+test "the energy of bursts three hours apart isn't passed off as the whole record's" {
+  prose = drawn(steady_site(List.filled_by(161, i => i / 2 * 180 + i % 2))).prose()
+  expect prose.contains("333.5 kWh")
+  expect prose.contains("Gaps are left out, so that energy is for 3.39 of the 10.00 days.")
 }
 
 // Returns the height of the grid line that has this label.

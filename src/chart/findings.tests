@@ -49,6 +49,19 @@ test "the energy of bursts three hours apart isn't passed off as the whole recor
   expect prose.contains("Gaps are left out, so that energy is for 3.39 of the 10.00 days.")
 }
 
+test "whenever the readings were taken, the energy is right for the days that it's said to be for" (
+  waits: List<u8>,
+) {
+  var minutes: List<Int> = [0, 10]
+  for wait in waits { minutes.push(minutes[minutes.size - 1] + 1 + 5 * Int(wait)) }
+
+  prose = drawn(steady_site(minutes)).prose()
+  whole_record = F64(minutes[minutes.size - 1]) / 1440.0
+  days = prose.cut_text("that energy is for ").1.map(leading_number) else whole_record
+  energy = leading_number(prose.cut_text("On this axis, ").1 else panic("the water moves"))
+  expect (energy / 4.1 / 24.0).is_near(days, 0.011)  // Days have two places, and kWh have one.
+}
+
 // Returns the height of the grid line that has this label.
 fn level(drawing: Drawing, words: Str) -> F64 {
   beside = drawing.label(words).middle().y

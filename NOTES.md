@@ -11,6 +11,10 @@
   with wrong dates add next to nothing, while a second visit of a day bridges up to five days. The
   spec doesn't say how much of a second visit is enough. Counting no gap at all would be safer, but
   would drop rhythms from a meter that records in bursts or only by day.
+- **Should readings count equally if the meter changed its rate?** They do, except in the energy, so
+  a dense stretch outvotes the rest. With its first day read every second, the example month gives
+  M2 as 2.03 m/s for 1.75, puts the ebb 10° from opposite for 13°, and drops N2, K1 and O1 as too
+  patchy. Weighting by time would mend that, but the spec asks for least squares and names no weights.
 - **What kind of turbine?** One that works both ways along a fixed axis, and whose power goes with
   the cube of the flow along that axis. It has no cut-in speed, rated power or losses.
 - **What about a missing value?** A row with a blank or impossible value stops the run, since
@@ -45,8 +49,8 @@
   the chart says so.
 - Energy comes from all the readings, including slack ones, and not from the fit. Seawater weighs
   1,025 kg/m³.
-- For energy, a reading stands for half of the time to each neighbour. A gap counts as no more than
-  an hour or the median step, whichever is longer. Everywhere else, readings count equally.
+- For energy, a reading stands for half of the time to each neighbour. The rest of a gap isn't
+  filled in, and the chart then says how many of the record's days the energy is for.
 - The turbine's heading is given by its end on the flood's side. In an exact tie, the axis that
   comes first clockwise from north wins. Still water has no heading.
 - The chart is never saved over an input.

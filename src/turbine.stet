@@ -5,7 +5,7 @@ import ./record { Record }
 
 const seawater_density = 1025.0  // kg/m³
 
-// Energies are in kilowatt-hours for each square metre of rotor, over the whole record. The bound
+// Energies are in kilowatt-hours for each square metre of rotor, over the time covered. The bound
 // also rules out NaN, which would win the search for the best heading, since nothing is above it.
 type KilowattHours = F64 where it >= 0.0
 

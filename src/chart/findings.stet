@@ -2,6 +2,7 @@
 import markup
 import vectors { vec2 }
 import ../bearing { Bearing, angle_text }
+import ../record { Record }
 import ../streams { Stream, misalignment }
 import ../survey { Survey }
 import ../turbine { Energy }
@@ -12,6 +13,8 @@ const padding = 20.0
 const text_width = panel_width - 2.0 * padding
 
 fn percent(share: F64) -> Text { "{(100.0 * share).to_fixed(1)}%" }
+
+pub fn days(length: Duration) -> Text { (length.float_seconds() / 86_400.0).to_fixed(2) }
 
 // Plots the share of the energy that's captured at each heading, with the best in the middle.
 fn energy_curve(energy: Energy, best: Bearing, corner: Point, size: Point) -> Html {
@@ -42,6 +45,15 @@ fn energy_curve(energy: Energy, best: Bearing, corner: Point, size: Point) -> Ht
   out
 }
 
+fn note_on_gaps(measured: Record, edit at: Point) -> Html {
+  covered = days(measured.time_covered())
+  whole = days(measured.length())
+  if covered == whole { return "" }
+
+  note = "Gaps are left out, so that energy is for {covered} of the {whole} days."
+  svg.paragraph("warning", edit at, text_width, note)
+}
+
 fn best_heading(site: Survey, edit at: Point) -> Html {
   best = site.heading
     else return svg.paragraph("warning", edit at, text_width, "None: the water never moves.")
@@ -54,6 +66,7 @@ fn best_heading(site: Survey, edit at: Point) -> Html {
     + "That's {percent(captured / site.energy.available)} of what it would get by turning to face "
     + "the flow."
   out.add(svg.paragraph("", edit at, text_width, summary))
+  out.add(note_on_gaps(site.measured, edit at))
   out.add(energy_curve(site.energy, best, at + vec2(34.0, 8.0), vec2(text_width - 34.0, 140.0)))
   at.y += 186.0
   out.add(svg.paragraph("muted", edit at, text_width, "Share of the energy at each heading"))

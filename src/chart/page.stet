@@ -14,7 +14,7 @@ const width = 1240
 const style: Html = embed "style.html"
 
 fn subtitle(measured: Record) -> Text {
-  days = (measured.length().float_seconds() / 86_400.0).to_fixed(2)
+  days = findings.days(measured.length())
   "{measured.readings.size.with_commas()} readings over {days} days, "
     + "from {time.date(measured.start())} to {time.date(measured.end())} UTC. "
     + "Bearings show where the water is going, clockwise from north."

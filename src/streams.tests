@@ -63,6 +63,16 @@ test "a strong steady current across the tide doesn't turn its axis" {
   expect flood_side(measured, none) == degrees(90.0)
 }
 
+test "a river that wavers by a few degrees is one stream" {
+  measured = Record([reading(0, 1.5, 87.0), reading(10, 1.5, 93.0)])
+  expect flood_side(measured, each(none, degrees(90.0))) == degrees(90.0)
+}
+
+test "still water has no tide for a rough bearing to be across" {
+  measured = Record([reading(0, 0.0, 0.0), reading(10, 0.0, 0.0)])
+  expect flood_side(measured, degrees(90.0)) == degrees(90.0)
+}
+
 test "still water is slack, and has no flood or ebb" {
   sorted = Streams([reading(0, 0.0, 10.0), reading(1, 0.0, 200.0)], degrees(0.0), 0.0)
   expect sorted.direction(each(Stream.flood, Stream.ebb)) is none

@@ -68,6 +68,28 @@ test "a river that wavers by a few degrees is one stream" {
   expect flood_side(measured, each(none, degrees(90.0))) == degrees(90.0)
 }
 
+// The noise is up to 3.2° and 5%, and there may be none.
+test "any steady flow is one stream, which is the flood if the user says so or it goes east" (
+  toward: Bearing,
+  strength: u8,
+  noise: List<(i8, i8)>,
+) {
+  speed = 0.3 + F64(strength) / 50.0
+  var readings = List<Reading>()
+  for (veer, surge) in noise + [(0, 0), (0, 0)] {
+    angle = F64(toward.tenths) / 10.0 + F64(veer) / 40.0
+    readings.push(reading(readings.size, speed * (1.0 + F64(surge) / 2560.0), angle))
+  }
+
+  measured = Record(readings)
+  told = Streams(readings, flood_side(measured, toward), 0.25)
+  expect told.flood == readings
+
+  assumed = Streams(readings, flood_side(measured, none), 0.25)
+  goes_east = told.direction(:flood) is some(flow) and flow.tenths < 1800
+  expect assumed.readings(if goes_east { :flood } else { :ebb }) == readings
+}
+
 test "still water has no tide for a rough bearing to be across" {
   measured = Record([reading(0, 0.0, 0.0), reading(10, 0.0, 0.0)])
   expect flood_side(measured, degrees(90.0)) == degrees(90.0)

@@ -4,6 +4,10 @@
 - **Which way is the flood?** Currents alone can't say, since it takes the water level or a map.
   The user can give a rough bearing. Without one, the flood is taken to be the eastward stream
   (northward, if the tide runs due north and south), and the chart says that this was assumed.
+- **What if the current never turns?** If the velocity varies by under a tenth of the steady flow (as
+  a root mean square), the steady flow's line is taken as the tide's axis, so a river is one stream.
+  Above that, a current that only swings from side to side is split into a flood and an ebb, which
+  may be just 10° apart. The alternative is to call it one stream unless it reverses.
 - **Which of two close rhythms is dropped?** The one that's later in the list, so the list should
   begin with the strongest. A record that can't separate them can't say which is stronger.
 - **How long is a record with gaps?** From its first reading to its last, less each gap that's over
@@ -44,7 +48,7 @@
   that readings cover, it counts as the longer of those two.
 - A dropped rhythm never causes another to be dropped. If all are dropped, the rest is still drawn.
 - The tide's axis is the line along which the velocity varies most. `--flood` only chooses one of
-  its ends, and is refused if it's more than 80° from both.
+  its ends, and is refused if it's more than 80° from both. Still water has no axis, and takes any.
 - A stream's bearing is that of the sum of its readings' velocities. An empty stream has none, and
   the chart says so.
 - Energy comes from all the readings, including slack ones, and not from the fit. Seawater weighs

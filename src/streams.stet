@@ -1,10 +1,14 @@
 // Sorts the readings into flood, ebb and slack.
 import vectors { vec2 }
-import ./bearing { Bearing, Vector, half_turn, quarter_turn }
+import ./bearing { Bearing, Vector, half_turn, north, quarter_turn }
 import ./record { Reading, Record, Speed }
 
 // A rough bearing that's further than this from both ends of the tide's axis doesn't choose one.
 const max_rough_error = 800
+
+// A velocity that varies by less than this share of its mean, as a root mean square, has no tide to
+// speak of. The line along which it varies most would only be that of the meter's noise.
+const least_tide = 0.1
 
 pub table Stream | title: Str {
   flood          | "Flood"
@@ -24,19 +28,29 @@ fn total_velocity(readings: [Reading]) -> Vector {
 }
 
 // Returns the eastward end of the line along which the velocity varies most. The mean is taken out,
-// so that a steady current across the tide doesn't turn that line.
-fn principal_axis(measured: Record) -> Bearing {
-  claim result.tenths < half_turn
+// so that a steady current across the tide doesn't turn that line. If there's no tide, it's the
+// line of the steady flow, and still water has none.
+fn principal_axis(measured: Record) -> Bearing? {
+  claim if result is some(end) { end.tenths < half_turn }
 
-  mean = total_velocity(measured.readings).scale(1.0 / F64(measured.readings.size))
-  var shared_variance = 0.0, northward_excess = 0.0
+  if measured.readings.all(reading => reading.speed == 0.0) { return none }
+
+  count = F64(measured.readings.size)
+  mean = total_velocity(measured.readings).scale(1.0 / count)
+  var variance = 0.0, shared_variance = 0.0, northward_excess = 0.0
   for reading in measured.readings {
     swing = reading.velocity() - mean
+    variance += swing.length_squared()
     shared_variance += swing.x * swing.y
     northward_excess += swing.y * swing.y - swing.x * swing.x
   }
 
-  axis = Bearing.from_degrees((2.0 * shared_variance).atan2(northward_excess).to_degrees() / 2.0)
+  axis = if (variance / count).sqrt() < least_tide * mean.length() {
+    Bearing.of_flow(mean)
+  } else {
+    Bearing.from_degrees((2.0 * shared_variance).atan2(northward_excess).to_degrees() / 2.0)
+  }
+
   if axis.tenths < half_turn { axis } else { axis.opposite() }
 }
 
@@ -44,7 +58,7 @@ fn principal_axis(measured: Record) -> Bearing {
 pub fn flood_side(measured: Record, rough_flood: Bearing?) -> Bearing {
   claim if succeeds and rough_flood is some(given) { result.angle_to(given) <= 800 }
 
-  axis = principal_axis(measured)
+  axis = principal_axis(measured) else return (rough_flood else north)
   rough = rough_flood else return axis
   side = axis.end_nearer(rough)
   if side.angle_to(rough) > max_rough_error { fail AcrossTheTide { axis } }

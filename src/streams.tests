@@ -1,3 +1,4 @@
+import math
 import ./samples { half_hours, measure, reading }
 
 fn degrees(angle: F64) -> Bearing { Bearing.from_degrees(angle) }
@@ -25,7 +26,7 @@ test "a strong reading counts for more than a weak one in its stream's bearing" 
   expect sorted.direction(:ebb) == degrees(243.4)
 }
 
-test "the velocity varies no more along any line than along the tide's axis" (
+test "the tide's axis is where the velocity varies most, or the flow's line if it hardly varies" (
   flows: List<(u8, u16)>,
 ) {
   var readings: List<Reading> = [reading(0, 1.0, 20.0), reading(1, 0.5, 230.0)]
@@ -34,21 +35,30 @@ test "the velocity varies no more along any line than along the tide's axis" (
   }
 
   axis = flood_side(Record(readings), none)
+  steady = vec2(mean_along(readings, axis.tenths), mean_along(readings, axis.tenths + 900))
+  if 100.0 * (variance_along(readings, 0) + variance_along(readings, 900))
+      < steady.length_squared() {
+    expect steady.y.abs() < steady.x.abs() * 0.000_873  // That's 0.05°.
+    return
+  }
+
   most = variance_along(readings, axis.tenths)
   for angle in 0..180 {
     expect variance_along(readings, 10 * angle) <= most * 1.000_001  // The axis is rounded to 0.1°.
   }
 }
 
-fn variance_along(readings: [Reading], tenths: Int) -> F64 {
-  var sum = 0.0, squares = 0.0
-  for one in readings {
-    along = one.speed * (F64(one.toward.tenths - tenths) / 10.0).to_radians().cos()
-    sum += along
-    squares += along * along
-  }
+fn speed_along(one: Reading, tenths: Int) -> F64 {
+  one.speed * (F64(one.toward.tenths - tenths) / 10.0).to_radians().cos()
+}
 
-  squares / F64(readings.size) - (sum / F64(readings.size)).powi(2)
+fn mean_along(readings: [Reading], tenths: Int) -> F64 {
+  math.sum(readings.map(one => speed_along(one, tenths))) / F64(readings.size)
+}
+
+fn variance_along(readings: [Reading], tenths: Int) -> F64 {
+  squares = math.sum(readings.map(one => speed_along(one, tenths).powi(2)))
+  squares / F64(readings.size) - mean_along(readings, tenths).powi(2)
 }
 
 test "the flood is the eastward stream unless a rough bearing says otherwise" {
@@ -61,6 +71,12 @@ test "the flood is the eastward stream unless a rough bearing says otherwise" {
 test "a strong steady current across the tide doesn't turn its axis" {
   measured = measure(half_hours(0, 3), hours => vec2((hours / 2.0).sin(), 2.0))
   expect flood_side(measured, none) == degrees(90.0)
+}
+
+test "a tide of under a tenth of the steady flow doesn't set the axis" {
+  (swing, axis) = each((0.19, 0.0), (0.21, 90.0))
+  measured = measure([0, 360], hours => vec2(if hours == 0.0 { swing } else { -swing }, 2.0))
+  expect flood_side(measured, none) == degrees(axis)
 }
 
 test "a river that wavers by a few degrees is one stream" {

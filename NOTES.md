@@ -4,6 +4,7 @@
 - **Which way is the flood?** Currents alone can't say, since it takes the water level or a map.
   The user can give a rough bearing. Without one, the flood is taken to be the eastward stream
   (northward, if the tide runs due north and south), and the chart says that this was assumed.
+  "Eastward" goes by the tide's axis, so of streams toward 355° and 190°, it's the first.
 - **What if the current never turns?** If the velocity varies by under a tenth of the steady flow (as
   a root mean square), the steady flow's line is taken as the tide's axis, so a river is one stream.
   Above that, a current that only swings from side to side is split into a flood and an ebb, which

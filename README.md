@@ -54,19 +54,21 @@ been parsed, and stop before anything is drawn. They don't rule out a panic.
 - Each reading is in exactly one of flood, ebb or slack. It's slack just when it's slow enough, and
   otherwise it's within 90° of its stream's end of the tide's axis. Taking the other end as the flood
   swaps the two streams. Finding that axis is only tested.
-- The flood's end of the axis is within 80° of `--flood`. Without that, it's eastward or due north.
+- The flood's end of the axis is within 80° of `--flood`, which is refused only if neither end is.
+  Without that option, it's eastward or due north.
 - The angle from opposite is exactly what the flood's and the ebb's bearings make it. Finding those
   bearings is only tested.
 - No heading, to a tenth of a degree, has a higher computed energy than the one that's chosen, and
   one is chosen unless there's no energy. It's given by its end on the flood's side, and a tie goes
   to the first axis clockwise from north. Computing the energies is only tested.
 
-It's also proved that the chart is the only file that's written, and that it's saved only after the
-system has said that `-o` is neither input. That doesn't cover a file that's moved there in between.
+It's also proved that a file is saved only after the system has said that it's neither input. That
+doesn't cover an input that's moved there in between.
 
 ## What's checked as it runs
 
 Every speed is from 0 to 50 m/s, every period is positive, and no heading's energy is negative or NaN.
+The limits in package.stet let the program write no file but the one that `-o` names.
 
 ## What's only tested
 
@@ -74,7 +76,9 @@ Every speed is from 0 to 50 m/s, every period is positive, and no heading's ener
 - The fit. It recovers known ellipses, and on noise it leaves the least squared error.
 - Dropping a rhythm that gaps in the record hide, just either side of the limit on noise, and that an
   even record hides none that it samples three times a cycle.
-- The energy at each heading, and the tide's axis, against plain sums over the readings.
+- That an outage, bursts or readings only by day don't make a record too short.
+- The energy at each heading, and the tide's axis, against plain sums over the readings. The energy
+  on the chart is right for the days that it's said to be for, and a steady flow is one stream.
 - Each stream's bearing, on worked examples.
 - Reading the files, including that every row becomes one reading.
 - The drawing. Tests read the SVG back by its own scales: each reading's dot, each ellipse and the way

@@ -30,7 +30,7 @@ fn total_velocity(readings: [Reading]) -> Vector {
 // Returns the eastward end of the line along which the velocity varies most. The mean is taken out,
 // so that a steady current across the tide doesn't turn that line. If there's no tide, it's the
 // line of the steady flow, and still water has none.
-fn principal_axis(measured: Record) -> Bearing? {
+pub fn principal_axis(measured: Record) -> Bearing? {
   claim if result is some(end) { end.tenths < half_turn }
 
   if measured.readings.all(reading => reading.speed == 0.0) { return none }
@@ -54,9 +54,16 @@ fn principal_axis(measured: Record) -> Bearing? {
   if axis.tenths < half_turn { axis } else { axis.opposite() }
 }
 
+// Whether the user gave a bearing that's more than 80° from both ends of the tide's axis.
+pub spec fn is_across(rough_flood: Bearing?, axis: Bearing?) -> Bool {
+  rough_flood is some(given) and axis is some(end) and 800 < end.angle_to(given) < 1000
+}
+
 // Returns the end of the tide's axis that the flood goes toward.
 pub fn flood_side(measured: Record, rough_flood: Bearing?) -> Bearing {
   claim if succeeds and rough_flood is some(given) { result.angle_to(given) <= 800 }
+  claim fails == is_across(rough_flood, principal_axis(measured))
+  claim if succeeds and principal_axis(measured) is some(end) { result.tenths % 1800 == end.tenths }
 
   axis = principal_axis(measured) else return (rough_flood else north)
   rough = rough_flood else return axis
@@ -93,6 +100,10 @@ pub fn Streams.new(readings: [Reading], floodward: Bearing, slack_speed: Speed) 
   // Each reading appears in exactly one of flood, ebb or slack.
   claim is_permutation(result.flood + result.ebb + result.slack, readings)
   claim result.are_split_by(floodward, slack_speed)
+
+  // So `other_side_swaps_streams` holds of these lists, and not just of the helper.
+  claim every one in result.flood { stream_of(one, floodward, slack_speed) is :flood }
+  claim every one in result.ebb { stream_of(one, floodward, slack_speed) is :ebb }
 
   var sorted = Streams { flood: [], ebb: [], slack: [] }
   for reading in readings {

@@ -51,6 +51,16 @@ pub fn Survey.new(take measured: Record, listed: [Rhythm], settings: Settings) -
 
   claim if settings.rough_flood is none { succeeds and result.floodward.tenths < 1800 }
 
+  // A rough bearing only chooses an end of the tide's axis, and is refused only if it can't.
+  spec axis = streams.principal_axis(old measured)
+  claim fails == streams.is_across(settings.rough_flood, axis)
+  claim if succeeds and axis is some(end) { result.floodward.tenths % 1800 == end.tenths }
+
+  // The chart describes the record and the settings that its figures came from.
+  claim if succeeds {
+    identical(result.measured, old measured) and identical(result.settings, settings)
+  }
+
   floodward = flood_side(measured, settings.rough_flood)
   energy = Energy(measured)
   Survey {

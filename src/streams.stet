@@ -36,7 +36,8 @@ pub fn principal_axis(measured: Record) -> Bearing? {
   if measured.readings.all(reading => reading.speed == 0.0) { return none }
 
   count = F64(measured.readings.size)
-  mean = total_velocity(measured.readings).scale(1.0 / count)
+  total = total_velocity(measured.readings)
+  mean = total.scale(1.0 / count)
   var variance = 0.0, shared_variance = 0.0, northward_excess = 0.0
   for reading in measured.readings {
     swing = reading.velocity() - mean
@@ -46,7 +47,7 @@ pub fn principal_axis(measured: Record) -> Bearing? {
   }
 
   axis = if (variance / count).sqrt() < least_tide * mean.length() {
-    Bearing.of_flow(mean)
+    Bearing.of_flow(total)
   } else {
     Bearing.from_degrees((2.0 * shared_variance).atan2(northward_excess).to_degrees() / 2.0)
   }

@@ -1,0 +1,56 @@
+#!/usr/bin/env python3
+"""Charts awkward records of the example's site, and checks the figures that are printed."""
+import os
+import subprocess
+import sys
+from pathlib import Path
+from xml.etree import ElementTree
+
+examples = Path(__file__).parent.parent / "examples"
+hours = dict(row.split(",") for row in (examples / "periods.csv").read_text().splitlines()[1:])
+
+
+def measure(days, seconds_apart):
+    maker = [sys.executable, examples / "make_readings.py", str(days), str(seconds_apart)]
+    return subprocess.check_output(maker, text=True).splitlines()[1:]
+
+
+def chart(rows, names=hours):
+    """Returns the chart's lines of text."""
+    Path("readings.csv").write_text("\n".join(["time,speed,direction"] + rows))
+    Path("periods.csv").write_text("\n".join(["name,hours"] + [f"{n},{hours[n]}" for n in names]))
+    command = [os.environ["PROGRAM"], "readings.csv", "periods.csv", "--flood", "60"]
+    svg = ElementTree.fromstring(subprocess.check_output(command))
+    return [text.text for text in svg.findall(".//{*}text")]
+
+
+def fastest(words):
+    """Returns each fitted rhythm's greatest speed, by its name."""
+    pairs = zip(words, words[1:])
+    return {name.split()[0]: line.split()[1] for name, line in pairs if line.startswith("fastest")}
+
+
+def reasons(words):
+    """Returns why each dropped rhythm was dropped, by its name."""
+    return {line.split()[1]: line.split(": ")[1] for line in words if line.startswith("Dropped")}
+
+
+# The site has no K2, so a fortnight mustn't show S2's flow under that name.
+near_m2 = "too close to M2 (12.42 h). Separating them takes a record of 14.8 days."
+near_s2 = "too close to S2 (12.00 h). Separating them takes a record of 182.7 days."
+words = chart(measure(14, 600))
+assert "K2" not in fastest(words) and reasons(words)["K2"] == near_s2, fastest(words)
+
+fortnight = measure(14, 7200)
+words = chart(fortnight, ["M2", "S2", "K2"])
+assert fastest(words) == {"M2": "1.821"}, words
+assert reasons(words) == {"S2": near_m2, "K2": near_s2}, words
+
+words = chart(fortnight, ["M2", "K2", "S2"])
+assert fastest(words) == {"M2": "1.808", "K2": "0.633"}, words
+assert reasons(words) == {"S2": near_m2}, words
+
+patchy = "the readings are too few or too patchy to tell it from the rest of the fit."
+words = chart(fortnight + ["2027-03-01T00:00:00Z,1.000,60.0"], ["M2", "S2", "K2"])
+assert fastest(words) == {"M2": "1.821"}, words
+assert reasons(words) == {"S2": patchy, "K2": patchy}, words

@@ -23,6 +23,14 @@ pub spec fn Fit.is_supported_by(self, measured: Record) -> Bool {
     and every rhythm in kept { rhythms.can_follow(rhythm, length, measured.usual_step()) }
 }
 
+// No rhythm is fitted if the record can't separate it from one that's listed before it.
+pub spec fn Fit.borrows_from_no_earlier(self, measured: Record, listed: [Rhythm]) -> Bool {
+  every rhythm in @fitted.map(one => one.rhythm) {
+    rhythms.is_apart_from_earlier(rhythm, listed, measured.length())
+      and rhythms.is_apart_from_earlier(rhythm, listed, measured.length_without_strays())
+  }
+}
+
 pub spec fn Fit.has_true_reasons(self, measured: Record, listed: [Rhythm]) -> Bool {
   kept = @fitted.map(one => one.rhythm)
   every drop in @dropped {
@@ -35,6 +43,7 @@ pub fn Fit.new(measured: Record, listed: [Rhythm]) -> Fit {
   // Two rhythms too close to separate in this record are never both fitted.
   claim rhythms.are_separate(result.fitted.map(one => one.rhythm), measured.length())
   claim result.is_supported_by(measured)
+  claim result.borrows_from_no_earlier(measured, listed)
   claim result.accounts_for(listed)
   claim result.has_true_reasons(measured, listed)
 

@@ -65,6 +65,14 @@ pub spec fn are_separate(kept: [Rhythm], length: Duration) -> Bool {
   }
 }
 
+// A dropped rhythm's flow is still in the readings, and would be fitted to any that's close to it.
+pub spec fn is_apart_from_earlier(rhythm: Rhythm, listed: [Rhythm], length: Duration) -> Bool {
+  any at in 0..listed.size {
+    listed[at] == rhythm
+      and every earlier in listed[..at] { gains_a_cycle(earlier.period, rhythm.period, length) }
+  }
+}
+
 // Keeps each rhythm that can be told from those kept before it. `can_fit` says whether the times of
 // the readings are enough for a set of rhythms, which the length alone can't if there are gaps.
 pub fn choose(listed: [Rhythm], sampling: Sampling, can_fit: fn([Rhythm]) -> Bool) -> Choice {
@@ -72,6 +80,11 @@ pub fn choose(listed: [Rhythm], sampling: Sampling, can_fit: fn([Rhythm]) -> Boo
   claim are_separate(result.kept, sampling.length_without_strays)
   claim every rhythm in result.kept {
     can_follow(rhythm, sampling.length_without_strays, sampling.step)
+  }
+
+  claim every rhythm in result.kept {
+    is_apart_from_earlier(rhythm, listed, sampling.length)
+      and is_apart_from_earlier(rhythm, listed, sampling.length_without_strays)
   }
 
   // No rhythm goes missing, and none is made up.

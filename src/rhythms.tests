@@ -40,6 +40,42 @@ test "a rhythm needs a whole cycle, and more than two readings in each" {
   expect choice.dropped.map(drop => drop.reason) == [:too_slow, :too_fast]
 }
 
+type Hours = Int where 1 <= it <= 30
+
+// Each rhythm comes with whether the limit on noise refuses it.
+test "each rhythm is dropped for the first reason that holds, and is otherwise kept" (
+  drawn: List<(Hours, Bool)>,
+  counted: Hours,
+  stray: Hours?,
+) {
+  listed = List.filled_by(drawn.size, i => Rhythm { name: "R{i}", period: 1h * drawn[i].0 })
+  whole = counted + (stray else 0)
+  var kept = List<Int>(), noisy = List<Rhythm>(), dropped = List<Dropped>()
+  for at, (hours, is_noisy) in drawn {
+    var close = List<Int>(), is_patchy = is_noisy or hours > counted
+    for i, (other, _) in drawn[..at] {
+      if whole * (hours - other).abs() < hours * other { close.push(i) }
+      if counted * (hours - other).abs() < hours * other { is_patchy = true }
+    }
+
+    var reasons = List<Reason>()
+    if hours > whole { reasons.push(:too_slow) }
+    if hours <= 4 { reasons.push(:too_fast) }
+    for i in close.filter(one => kept.has(one)) + close { reasons.push(:too_close(listed[i])) }
+    if is_patchy { reasons.push(:hidden) }
+    if is_noisy { noisy.push(listed[at]) }
+
+    match reasons.first() {
+      some(reason) => dropped.push(Dropped { rhythm: listed[at], reason })
+      none => kept.push(at)
+    }
+  }
+
+  sampling = Sampling { length: 1h * whole, length_without_strays: 1h * counted, step: 2h }
+  expect choose(listed, sampling, trial => not trial.any(one => noisy.has(one)))
+    == Choice { kept: kept.map(i => listed[i]), dropped }
+}
+
 test "a list with a mistake is refused" {
   hours = each("0", "-12", "", "NaN", "1e300", "1e-300")
   expect parse("name,hours\nM2,{hours}") fails Invalid {

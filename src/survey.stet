@@ -26,6 +26,7 @@ pub fn Survey.new(take measured: Record, listed: [Rhythm], settings: Settings) -
   }
 
   claim if succeeds { result.fit.is_supported_by(old measured) }
+  claim if succeeds { result.fit.borrows_from_no_earlier(old measured, listed) }
   claim if succeeds { result.fit.accounts_for(listed) }
   claim if succeeds { result.fit.has_true_reasons(old measured, listed) }
   claim if succeeds {

@@ -27,7 +27,8 @@
   impossible, to catch codes such as 99 and 9999. The spec gives no such limit.
 
 ## Rules that must always hold
-1. Two rhythms too close to separate in my record are never both fitted.
+1. Two rhythms too close to separate in my record are never both fitted. No rhythm is fitted if my
+   record can't separate it from one that I listed before it, even one that was dropped.
 2. Every rhythm that I list is either fitted or named on the chart as dropped, with a true reason.
 3. Each reading appears in exactly one of flood, ebb or slack.
 4. Bearings always show where the water is going.
@@ -47,7 +48,10 @@
   than ten times as sensitive to noise (in variance) as an even record would.
 - A gap is a step between readings that's longer than both an hour and the median step. In the time
   that readings cover, it counts as the longer of those two.
-- A dropped rhythm never causes another to be dropped. If all are dropped, the rest is still drawn.
+- The reason given is the first that holds of too slow, too fast, too close and too patchy. For too
+  close, the chart names the first such rhythm that's fitted, or else the first that's dropped.
+- A rhythm that's too slow or too close only without the gaps that don't count is called too patchy.
+- If all the rhythms are dropped, the rest is still drawn.
 - The tide's axis is the line along which the velocity varies most. `--flood` only chooses one of
   its ends, and is refused if it's more than 80° from both. Still water has no axis, and takes any.
 - A stream's bearing is that of the sum of its readings' velocities. An empty stream has none, and

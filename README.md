@@ -20,7 +20,8 @@ north, and a time with no offset is UTC:
     2026-03-01T00:00:00Z,1.82,61.5
     2026-03-01 00:10,1.95,63
 
-List the most important periods first, since the earlier of two close rhythms is the one kept:
+List the most important periods first. A rhythm is dropped if it's too close to any that's listed
+before it, even one that was itself dropped:
 
     name,hours
     M2,12.4206012
@@ -45,11 +46,12 @@ been parsed, and stop before anything is drawn. They don't rule out a panic.
   and each completes a cycle in it. That's so even without the gaps that have too few readings
   beyond them: a lone reading bridges no gap, and each further one at most five hours (or five median
   steps, if that's longer). Just which other gaps count is only tested.
+- A fitted rhythm drifts that far from every rhythm that's listed before it, fitted or not.
 - A fitted rhythm's period is more than twice the median time between readings.
 - Every listed rhythm is either fitted or dropped. One that's dropped as too slow or too fast really
-  is, and one that's dropped as too close really is too close to a fitted one that's listed earlier.
-  The fourth reason, that the readings are too few or too patchy, is only tested. So it isn't proved
-  that a rhythm is fitted whenever it could be.
+  is, and one that's dropped as too close really is too close to the one named, which is listed
+  earlier. The fourth reason, that the readings are too few or too patchy, is only tested. So it
+  isn't proved that a rhythm is fitted whenever it could be.
 - Any two or more readings at different times make a record, which has all of them in order of time.
 - Each reading is in exactly one of flood, ebb or slack. It's slack just when it's slow enough, and
   otherwise it's within 90° of its stream's end of the tide's axis. Taking the other end as the flood
@@ -76,6 +78,7 @@ The limits in package.stet let the program write no file but the one that `-o` n
 - The fit. It recovers known ellipses, and on noise it leaves the least squared error.
 - Dropping a rhythm that gaps in the record hide, just either side of the limit on noise, and that an
   even record hides none that it samples three times a cycle.
+- Which reason a dropped rhythm is given, and which rhythm it names, if there are several.
 - That an outage, bursts or readings only by day don't make a record too short.
 - The energy at each heading, and the tide's axis, against plain sums over the readings. The energy
   on the chart is right for the days that it's said to be for, and a steady flow is one stream.

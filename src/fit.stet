@@ -32,9 +32,8 @@ pub spec fn Fit.borrows_from_no_earlier(self, measured: Record, listed: [Rhythm]
 }
 
 pub spec fn Fit.has_true_reasons(self, measured: Record, listed: [Rhythm]) -> Bool {
-  kept = @fitted.map(one => one.rhythm)
   every drop in @dropped {
-    rhythms.is_fair(drop, kept, measured.length(), measured.usual_step())
+    rhythms.is_fair(drop, measured.length(), measured.usual_step())
       and rhythms.gave_way_to_earlier(drop, listed)
   }
 }

@@ -50,8 +50,8 @@ pub fn days_to_separate(a: Period, b: Period) -> F64? {
 pub type Reason =
   | too_slow           // It doesn't complete a cycle, so it looks like the steady flow.
   | too_fast           // It has two readings or fewer in a cycle.
-  | too_close(Rhythm)  // This one was kept in its place.
-  | hidden             // The times of the readings happen to confuse it with what was kept.
+  | too_close(Rhythm)  // It can't be told from this one, which is listed before it.
+  | hidden             // The times of the readings happen to confuse it with the rest of the flow.
 
 pub data Dropped { rhythm: Rhythm, reason: Reason }
 pub data Choice { kept: List<Rhythm>, dropped: List<Dropped> }
@@ -73,7 +73,7 @@ pub spec fn is_apart_from_earlier(rhythm: Rhythm, listed: [Rhythm], length: Dura
   }
 }
 
-// Keeps each rhythm that can be told from those kept before it. `can_fit` says whether the times of
+// Keeps each rhythm that can be told from all those before it. `can_fit` says whether the times of
 // the readings are enough for a set of rhythms, which the length alone can't if there are gaps.
 pub fn choose(listed: [Rhythm], sampling: Sampling, can_fit: fn([Rhythm]) -> Bool) -> Choice {
   claim are_separate(result.kept, sampling.length)
@@ -93,7 +93,7 @@ pub fn choose(listed: [Rhythm], sampling: Sampling, can_fit: fn([Rhythm]) -> Boo
     result.kept.has(rhythm) or any drop in result.dropped { drop.rhythm == rhythm }
   }
 
-  claim every drop in result.dropped { is_fair(drop, result.kept, sampling.length, sampling.step) }
+  claim every drop in result.dropped { is_fair(drop, sampling.length, sampling.step) }
   claim every drop in result.dropped { gave_way_to_earlier(drop, listed) }
 
   var kept = List<Rhythm>(), dropped = List<Dropped>()
@@ -101,7 +101,7 @@ pub fn choose(listed: [Rhythm], sampling: Sampling, can_fit: fn([Rhythm]) -> Boo
     invariant every one in kept { listed[..at].has(one) }
     invariant every drop in dropped { gave_way_to_earlier(drop, listed) }
 
-    if objection(rhythm, kept, sampling) is some(reason) {
+    if objection(rhythm, listed[..at], kept, sampling) is some(reason) {
       dropped.push(Dropped { rhythm, reason })
     } else if can_fit((copy kept) + [rhythm]) {
       kept.push(rhythm)
@@ -113,21 +113,22 @@ pub fn choose(listed: [Rhythm], sampling: Sampling, can_fit: fn([Rhythm]) -> Boo
   Choice { kept, dropped }
 }
 
-fn objection(rhythm: Rhythm, kept: [Rhythm], sampling: Sampling) -> Reason? {
+fn objection(rhythm: Rhythm, earlier: [Rhythm], kept: [Rhythm], sampling: Sampling) -> Reason? {
   if rhythm.period > sampling.length { return :too_slow }
   if rhythm.period <= sampling.step * 2 { return :too_fast }
 
   if rival_of(rhythm, kept, sampling.length) is some(rival) { return :too_close(rival) }
+  if rival_of(rhythm, earlier, sampling.length) is some(rival) { return :too_close(rival) }
 
   // Stray readings make a record longer, but do next to nothing to tell rhythms apart.
   length = sampling.length_without_strays
-  if rhythm.period > length or rival_of(rhythm, kept, length) is not none { return :hidden }
+  if rhythm.period > length or rival_of(rhythm, earlier, length) is not none { return :hidden }
 
   none
 }
 
-fn rival_of(rhythm: Rhythm, kept: [Rhythm], length: Duration) -> Rhythm? {
-  kept.first_where(other => not can_separate(other.period, rhythm.period, length))
+fn rival_of(rhythm: Rhythm, others: [Rhythm], length: Duration) -> Rhythm? {
+  others.first_where(other => not can_separate(other.period, rhythm.period, length))
 }
 
 // The record holds a whole cycle of the rhythm, and more than two readings in each.
@@ -136,12 +137,12 @@ pub spec fn can_follow(rhythm: Rhythm, length: Duration, step: Duration) -> Bool
 }
 
 // Whether the reason that the user is given is true. Only `can_fit` knows that of `:hidden`.
-pub spec fn is_fair(drop: Dropped, kept: [Rhythm], length: Duration, step: Duration) -> Bool {
+pub spec fn is_fair(drop: Dropped, length: Duration, step: Duration) -> Bool {
   period = drop.rhythm.period
   match drop.reason {
     :too_slow => period > length
     :too_fast => period.micros() <= 2 * step.micros()
-    :too_close(rival) => kept.has(rival) and not gains_a_cycle(rival.period, period, length)
+    :too_close(rival) => not gains_a_cycle(rival.period, period, length)
     :hidden => true
   }
 }

@@ -24,19 +24,19 @@ test "no record separates two names for one period" {
   expect days_to_separate(12h, 12h) is none
 }
 
-test "a dropped rhythm doesn't push out its other neighbour" {
-  expect names_kept("A,12\nB,12.5\nC,13", 156h) == "A C"
+test "a dropped rhythm still pushes out a later one that's too close to it" {
+  expect names_kept("A,12\nB,12.5\nC,13", 156h) == "A"
+  expect names_kept("A,12\nC,13\nB,12.5", 156h) == "A C"
 
   listed = parse("name,hours\nA,12\nB,12.5")
   choice = choose(listed, even(156h, 10m), trial => not trial.has(listed[0]))
-  expect choice
-    == Choice { kept: [listed[1]], dropped: [Dropped { rhythm: listed[0], reason: :hidden }] }
+  expect choice.dropped.map(drop => drop.reason) == [:hidden, :too_close(listed[0])]
 }
 
 test "a rhythm needs a whole cycle, and more than two readings in each" {
-  listed = parse("name,hours\nslow,100.1\nslowest kept,100\nfast,2\nfastest kept,2.1")
+  listed = parse("name,hours\nslowest kept,100\nslow,100.1\nfast,2\nfastest kept,2.1")
   choice = choose(listed, even(100h, 1h), _ => true)
-  expect choice.kept == [listed[1], listed[3]]
+  expect choice.kept == [listed[0], listed[3]]
   expect choice.dropped.map(drop => drop.reason) == [:too_slow, :too_fast]
 }
 

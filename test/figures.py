@@ -54,3 +54,13 @@ patchy = "the readings are too few or too patchy to tell it from the rest of the
 words = chart(fortnight + ["2027-03-01T00:00:00Z,1.000,60.0"], ["M2", "S2", "K2"])
 assert fastest(words) == {"M2": "1.821"}, words
 assert reasons(words) == {"S2": patchy, "K2": patchy}, words
+
+# A first day that's read every second mustn't outvote the rest of the month.
+month = measure(30, 600)
+words = chart(measure(1, 1) + month[145:])
+assert fastest(words)["M2"] == "1.751" and "13.1° from opposite" in words, fastest(words)
+assert list(fastest(words)) == list(fastest(chart(month))) == list(hours)[:8], fastest(words)
+
+words = chart(measure(1, 120)[:361] + measure(6, 3600)[13:], ["M2", "K1", "M4"])
+assert fastest(words) == {"M2": "2.367", "K1": "0.185", "M4": "0.175"}, words
+assert "Flood toward 063.7°" in words and "Ebb toward 233.1°" in words, words

@@ -105,6 +105,16 @@ test "each stream has its own bearing, count, share and peak" {
   )
 }
 
+test "a stream's bearing goes by time, and its count and share go by readings" {
+  // These stand for 10, 10, 35 and 60 minutes.
+  flows = [(0, 90.0), (10, 270.0), (20, 60.0), (200, 120.0)]
+  measured = Record(flows.map(((minute, degrees)) => reading(minute, 1.0, degrees)))
+  settings = Settings { rough_flood: Bearing.from_degrees(60.0), slack_speed: 0.25 }
+  prose = drawn(Survey(measured, [], settings)).prose()
+  expect prose.contains("Flood toward 097.7° 3 readings (75.0%), peak 1.00 m/s")
+  expect prose.contains("Ebb toward 270.0° 1 reading (25.0%), peak 1.00 m/s")
+}
+
 test "the chart says which stream it took for the flood" {
   (degrees, side) = each((0, "northward"), (1, "eastward"), (179, "eastward"))
   prose = drawn(hourly_site([(2.0, F64(degrees + 180)), (1.0, F64(degrees))])).prose()

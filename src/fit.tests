@@ -101,7 +101,7 @@ test "two points of a cycle never give an ellipse, however often they're measure
 
 // The variances in these three tests were worked out apart from the program.
 test "a rhythm is kept up to ten times the variance that an even record would give it" {
-  // Two visits, a spring tide apart, give 10.12 times with 126 readings each, and 9.97 with 127.
+  // Two visits, a spring tide apart, give 10.06 times with 126 readings each, and 9.91 with 127.
   (count, fitted) = each((126, 1), (127, 2))
   visit = List.filled_by(count, i => i * 30)
   minutes = visit + visit.map(minute => minute + 21_292)
@@ -109,14 +109,14 @@ test "a rhythm is kept up to ten times the variance that an even record would gi
 }
 
 test "a rhythm is dropped if it would give the steady flow over ten times the variance" {
-  // 31 readings each morning give the steady flow 10.16 times, and S2 just 4.99. 32 give it 8.84.
-  (count, fitted) = each((31, 0), (32, 1))
+  // 28 readings each morning give the steady flow 11.17 times, and S2 just 5.47. 29 give it 9.60.
+  (count, fitted) = each((28, 0), (29, 1))
   minutes = List.filled_by(5 * count, i => i / count * 1440 + i % count * 10)
   expect Fit(measure(minutes, tide), [s2]).fitted.size == fitted
 }
 
 test "a rhythm is dropped if it would give an earlier one over ten times the variance" {
-  // In two visits of eight days, N2 has 7.38 times, but gives M2 10.25. With nine, M2 has 7.00.
+  // In two visits of eight days, N2 has 7.36 times, but gives M2 10.20. With nine, M2 has 6.96.
   (days, fitted) = each((8, 2), (9, 3))
   n2 = Rhythm { name: "N2", period: 45_576s }  // 12.66 hours
   minutes = half_hours(0, days) + half_hours(28, 28 + days)
@@ -140,22 +140,26 @@ test "two readings fit only a steady flow" {
 }
 
 // The sum of squares is least exactly when no term has anything in common with what's left over.
-test "a fit to noise at uneven times leaves the least squared error" (seed: u8) {
+test "a fit to noise at uneven times and any rates leaves the least squared error over time" (
+  seed: u8,
+  stretches: List<(u8, u8)>,
+) {
   var rng = random.new(seed)
-  minutes = List.filled_by(200, i => i * 180 + rng.below(180))
+  minutes = samples.with_stretches(List.filled_by(200, i => i * 180 + rng.below(180)), stretches)
   noise = measure(minutes, _ => vec2(rng.float() - 0.3, rng.float() - 0.6))
   found = Fit(noise, [m2, Rhythm { name: "too close", period: 44_700s }, s2])
   expect found.fitted.map(one => one.rhythm) == [m2, s2]
 
+  shares = samples.shares_of_time(noise.readings)
   var in_common = [vec2(0.0, 0.0); 5]
-  for reading in noise.readings {
+  for at, reading in noise.readings {
     hours = (reading.time - noise.start()).float_seconds() / 3600.0
     (moon, sun) = (tau * hours / 12.42, tau * hours / 12.0)
     predicted = found.steady + found.fitted[0].ellipse.at(moon) + found.fitted[1].ellipse.at(sun)
     for i, term in [1.0, moon.cos(), moon.sin(), sun.cos(), sun.sin()] {
-      in_common[i] += (reading.velocity() - predicted).scale(term)
+      in_common[i] += (reading.velocity() - predicted).scale(term * shares[at])
     }
   }
 
-  expect in_common.all(sum => sum.length() < 1e-9)
+  expect in_common.all(sum => sum.length() * F64(minutes.size) < 1e-9)
 }

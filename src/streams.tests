@@ -27,11 +27,13 @@ test "a strong reading counts for more than a weak one in its stream's bearing" 
 }
 
 test "the tide's axis is where the velocity varies most, or the flow's line if it hardly varies" (
-  flows: List<(u8, u16)>,
+  flows: List<(u8, u16, u8)>,
 ) {
   var readings: List<Reading> = [reading(0, 1.0, 20.0), reading(1, 0.5, 230.0)]
-  for (speed, angle) in flows {
-    readings.push(reading(readings.size, F64(speed) / 50.0, F64(angle)))
+  var minute = 1
+  for (speed, angle, wait) in flows {
+    minute += 1 + Int(wait)
+    readings.push(reading(minute, F64(speed) / 50.0, F64(angle)))
   }
 
   axis = flood_side(Record(readings), none)
@@ -52,13 +54,18 @@ fn speed_along(one: Reading, tenths: Int) -> F64 {
   one.speed * (F64(one.toward.tenths - tenths) / 10.0).to_radians().cos()
 }
 
+fn mean_over_time(readings: [Reading], value: fn(Reading) -> F64) -> F64 {
+  shares = samples.shares_of_time(readings)
+  math.sum(List.filled_by(readings.size, i => shares[i] * value(readings[i])))
+}
+
 fn mean_along(readings: [Reading], tenths: Int) -> F64 {
-  math.sum(readings.map(one => speed_along(one, tenths))) / F64(readings.size)
+  mean_over_time(readings, one => speed_along(one, tenths))
 }
 
 fn variance_along(readings: [Reading], tenths: Int) -> F64 {
-  squares = math.sum(readings.map(one => speed_along(one, tenths).powi(2)))
-  squares / F64(readings.size) - mean_along(readings, tenths).powi(2)
+  mean_square = mean_over_time(readings, one => speed_along(one, tenths).powi(2))
+  mean_square - mean_along(readings, tenths).powi(2)
 }
 
 test "the flood is the eastward stream unless a rough bearing says otherwise" {
@@ -77,6 +84,16 @@ test "a tide of under a tenth of the steady flow doesn't set the axis" {
   (swing, axis) = each((0.19, 0.0), (0.21, 90.0))
   measured = measure([0, 360], hours => vec2(if hours == 0.0 { swing } else { -swing }, 2.0))
   expect flood_side(measured, none) == degrees(axis)
+}
+
+test "an hour's eddy doesn't give a river a tide, however often it's read" {
+  step = each(1, 2, 10, 30)
+  minutes = List.filled_by(60 / step, i => i * step - 60) + half_hours(0, 3)
+  measured = measure(minutes, hours => {
+    vec2(if hours >= 0.0 { 0.0 } else if hours < -0.5 { 1.0 } else { -1.0 }, 2.0)
+  })
+
+  expect flood_side(measured, none) == degrees(0.0)
 }
 
 test "a river that wavers by a few degrees is one stream" {

@@ -16,10 +16,6 @@
   with wrong dates add next to nothing, while a second visit of a day bridges up to five days. The
   spec doesn't say how much of a second visit is enough. Counting no gap at all would be safer, but
   would drop rhythms from a meter that records in bursts or only by day.
-- **Should readings count equally if the meter changed its rate?** They do, except in the energy, so
-  a dense stretch outvotes the rest. With its first day read every second, the example month gives
-  M2 as 2.03 m/s for 1.75, puts the ebb 10° from opposite for 13°, and drops N2, K1 and O1 as too
-  patchy. Weighting by time would mend that, but the spec asks for least squares and names no weights.
 - **What kind of turbine?** One that works both ways along a fixed axis, and whose power goes with
   the cube of the flow along that axis. It has no cut-in speed, rated power or losses.
 - **What about a missing value?** A row with a blank or impossible value stops the run, since
@@ -33,7 +29,9 @@
 3. Each reading appears in exactly one of flood, ebb or slack.
 4. Bearings always show where the water is going.
 5. No heading captures more energy than the one that the chart recommends.
-6. Each ellipse is the path that its rhythm traces in the least-squares fit of my readings.
+6. Each ellipse is the path that its rhythm traces in the least-squares fit of my readings, with
+   every reading counting for the time that it stands for.
+7. The weights change no figure of an evenly spaced record.
 
 ## Other rules
 - Columns are found by name in any order or case, and other columns are ignored.
@@ -45,7 +43,8 @@
 - A rhythm is also dropped if its period is longer than the record, or at most twice the median
   time between readings.
 - It's dropped too if, at the times of the readings, fitting it would make any part of the fit more
-  than ten times as sensitive to noise (in variance) as an even record would.
+  than ten times as sensitive to noise (in variance) as an even record would. For this, each reading
+  counts as if it were repeated in proportion to its weight.
 - A gap is a step between readings that's longer than both an hour and the median step. In the time
   that readings cover, it counts as the longer of those two.
 - The reason given is the first that holds of too slow, too fast, too close and too patchy. For too
@@ -54,8 +53,8 @@
 - If all the rhythms are dropped, the rest is still drawn.
 - The tide's axis is the line along which the velocity varies most. `--flood` only chooses one of
   its ends, and is refused if it's more than 80° from both. Still water has no axis, and takes any.
-- A stream's bearing is that of the sum of its readings' velocities. An empty stream has none, and
-  the chart says so.
+- A stream's bearing is that of the weighted sum of its readings' velocities. An empty stream has
+  none, and the chart says so.
 - Energy comes from all the readings, including slack ones, and not from the fit. Seawater weighs
   1,025 kg/m³.
 - For energy, a reading stands for half of the time to each neighbour. The rest of a gap isn't

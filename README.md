@@ -37,6 +37,17 @@ before it, even one that was itself dropped:
 It exits with 1 for a mistake in a file, 2 for a wrong argument or a file that can't be read, and 3
 if the chart can't be written.
 
+## How readings are weighted
+
+The fit is weighted by time, so a stretch that's read more often doesn't outvote the rest. A reading's
+weight is half of the time to each neighbour, where a gap counts as just an hour (or the median step,
+if that's longer). The first's and the last's are doubled, so evenly spaced readings count equally.
+
+A reading counts as if it were repeated in proportion to its weight in the fit, its steady flow and
+its limit on noise, in the tide's axis and whether there's a tide, and in each stream's bearing. The
+counts and percentages of readings, the dots, the peaks, the median step and the record's length
+aren't weighted. The energy goes by the same times, without the doubling.
+
 ## What's proved
 
 These hold of the figures that the chart is drawn from. The proofs begin once the files' rows have
@@ -75,14 +86,15 @@ The limits in package.stet let the program write no file but the one that `-o` n
 ## What's only tested
 
 - That bearings show where the water is going, from the file to the drawing.
-- The fit. It recovers known ellipses, and on noise it leaves the least squared error.
+- The fit. It recovers known ellipses, and on noise it leaves the least weighted squared error.
+- The weights, and that evenly spaced readings each count exactly once.
 - Dropping a rhythm that gaps in the record hide, just either side of the limit on noise, and that an
   even record hides none that it samples three times a cycle.
 - Which reason a dropped rhythm is given, and which rhythm it names, if there are several.
 - That an outage, bursts or readings only by day don't make a record too short.
 - The energy at each heading, and the tide's axis, against plain sums over the readings. The energy
   on the chart is right for the days that it's said to be for, and a steady flow is one stream.
-- Each stream's bearing, on worked examples.
+- Each stream's bearing, on worked examples and against a plain weighted sum.
 - Reading the files, including that every row becomes one reading.
 - The drawing. Tests read the SVG back by its own scales: each reading's dot, each ellipse and the way
   that it turns, the arrows, the shaded angle, the turbine's axis, the energy curve and the printed

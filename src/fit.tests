@@ -147,7 +147,7 @@ test "a fit to noise at uneven times and any rates leaves the least squared erro
   var rng = random.new(seed)
   minutes = samples.with_stretches(List.filled_by(200, i => i * 180 + rng.below(180)), stretches)
   noise = measure(minutes, _ => vec2(rng.float() - 0.3, rng.float() - 0.6))
-  found = Fit(noise, [m2, Rhythm { name: "too close", period: 44_700s }, s2])
+  found = Fit(noise, [m2, Rhythm { name: "too close", period: m2.period - 1us }, s2])
   expect found.fitted.map(one => one.rhythm) == [m2, s2]
 
   shares = samples.shares_of_time(noise.readings)
@@ -161,5 +161,5 @@ test "a fit to noise at uneven times and any rates leaves the least squared erro
     }
   }
 
-  expect in_common.all(sum => sum.length() * F64(minutes.size) < 1e-9)
+  expect in_common.all(sum => sum.length() < 5e-12)
 }

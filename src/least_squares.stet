@@ -1,4 +1,5 @@
-// Fits a steady flow, and a cosine and a sine for each rhythm, to a record's velocities.
+// Fits a steady flow, and a cosine and a sine for each rhythm, to a record's velocities. In every
+// sum, a reading counts as if it were repeated in proportion to its weight.
 import math { tau }
 import vectors { vec2 }
 import ./bearing { Vector }
@@ -7,7 +8,7 @@ import ./record { Record }
 import ./rhythms { Period, Rhythm }
 
 // A set of rhythms can't be fitted if noise would give any of them this many times the variance
-// that it has in a long, even record of as many readings. Ten is the usual limit in regression.
+// that it has in a long, even record of the same weight. Ten is the usual limit in regression.
 const max_variance_inflation = 10.0
 
 type Matrix = List<List<F64>>
@@ -31,7 +32,7 @@ pub fn Equations.new(measured: Record, listed: [Rhythm]) -> Equations {
   var products = List.filled_by(size, i => List.filled(i + 1, 0.0))
   var projections = List.filled(size, vec2(0.0, 0.0))
   var terms = List.filled(size, 1.0)
-  for reading in measured.readings {
+  for at, reading in measured.readings {
     for k, rhythm in listed {
       radians = phase(reading.time - measured.start(), rhythm.period)
       terms[2 * k + 1] = radians.cos()
@@ -40,8 +41,9 @@ pub fn Equations.new(measured: Record, listed: [Rhythm]) -> Equations {
 
     velocity = reading.velocity()
     for i, term in terms {
-      projections[i] += velocity.scale(term)
-      for j, edit sum in products[i] { sum += term * terms[j] }
+      weighted = measured.weights[at] * term
+      projections[i] += velocity.scale(weighted)
+      for j, edit sum in products[i] { sum += weighted * terms[j] }
     }
   }
 
@@ -57,30 +59,31 @@ pub fn Equations.solve(self, chosen: [Rhythm]) -> Solution? {
   }
 
   inverse = try invert(terms.map(i => terms.map(j => @products[max(i, j)][min(i, j)])))
-  if not is_well_determined(inverse, reading_count: @products[0][0]) { return none }
+  if not is_well_determined(inverse, total_weight: @products[0][0]) { return none }
 
-  weights = inverse.map(row => {
+  coefficients = inverse.map(row => {
     var sum = vec2(0.0, 0.0)
     for j, term in terms { sum += @projections[term].scale(row[j]) }
     sum
   })
 
   ellipses = List.filled_by(chosen.size, k => {
-    Ellipse { cosine: weights[2 * k + 1], sine: weights[2 * k + 2] }
+    Ellipse { cosine: coefficients[2 * k + 1], sine: coefficients[2 * k + 2] }
   })
 
-  Solution { steady: weights[0], ellipses }
+  Solution { steady: coefficients[0], ellipses }
 }
 
-// The inverse's diagonal holds each term's variance. At best that's 1/n for the steady flow, and
-// 4/n for a cosine and a sine together, whose sum doesn't depend on when the record starts.
-fn is_well_determined(inverse: Matrix, reading_count: F64) -> Bool {
+// The inverse's diagonal holds each term's variance. With a total weight of n, at best that's 1/n
+// for the steady flow, and 4/n for a cosine and a sine together, whose sum doesn't depend on when
+// the record starts.
+fn is_well_determined(inverse: Matrix, total_weight: F64) -> Bool {
   var variances: List<F64> = [inverse[0][0]]
   for i in 1..inverse.size by 2 {
     variances.push((inverse[i][i] + inverse[i + 1][i + 1]) / 4.0)
   }
 
-  variances.all(variance => variance * reading_count <= max_variance_inflation)
+  variances.all(variance => variance * total_weight <= max_variance_inflation)
 }
 
 // Gauss-Jordan elimination in place. Normal equations need no exchange of rows, and a pivot that's

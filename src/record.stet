@@ -30,7 +30,10 @@ fn Convention.destination(self, direction: Bearing) -> Bearing {
 }
 
 // Readings in order of time, no two of which were taken at once.
-pub type Record { pub readonly readings: List<Reading> } where readings.size >= 2
+pub type Record {
+  pub readonly readings: List<Reading>,
+  pub readonly weights: List<F64>,  // How much each reading counts in a fit or a mean.
+} where readings.size >= 2
   claim every j in 0..@readings.size {
     every i in 0..j { @readings[i].time < @readings[j].time }
   }
@@ -55,7 +58,9 @@ pub fn Record.new(take readings: List<Reading>) -> Record {
     }
   }
 
-  Record { readings }
+  var measured = Record { readings, weights: [] }
+  measured.weights = measured.weigh_readings()
+  measured
 }
 
 pub fn Record.start(self) -> Moment { @readings[0].time }
@@ -114,6 +119,33 @@ pub fn Record.longest_step(self) -> Duration { max(1h, @usual_step()) }
 pub fn Record.time_covered(self) -> Duration {
   longest = @longest_step().micros()
   1us * @steps().sum(step => min(step.micros(), longest))
+}
+
+// A reading stands for half of the time to each neighbour, so a burst of readings doesn't outvote
+// the rest. A step longer than both an hour and the usual one is a gap, and is cut to that length.
+pub fn Record.hours_covered(self) -> List<F64> {
+  longest = @longest_step()
+  var hours = List.filled(@readings.size, 0.0)
+  for i, step in @steps() {
+    half = min(step, longest).float_seconds() / 3600.0 / 2.0
+    hours[i] += half
+    hours[i + 1] += half
+  }
+
+  hours
+}
+
+// A reading counts in proportion to the time that it stands for. The first and the last have only
+// one neighbour, so theirs is doubled.
+fn Record.weigh_readings(self) -> List<F64> {
+  var hours = @hours_covered()
+  hours[0] *= 2.0
+  hours[hours.size - 1] *= 2.0
+
+  // This makes an even record's weights exactly 1, so they can't tip the rounding of a figure.
+  first = hours[0]
+  for edit covered in hours { covered /= first }
+  hours
 }
 
 // Leaves out each gap that has too little beyond it to be a second visit, as when a few readings

@@ -16,16 +16,15 @@ pub table Stream | title: Str {
   slack          | "Slack"
 }
 
-pub data Streams { flood: List<Reading>, ebb: List<Reading>, slack: List<Reading> }
+pub data Streams {
+  flood: List<Reading>,
+  ebb: List<Reading>,
+  slack: List<Reading>,
+  totals: [Vector; 3],  // For each Stream, the weighted sum of its velocities.
+}
 
 // The user's rough bearing for the flood points across the tide.
 pub data AcrossTheTide { axis: Bearing }
-
-fn total_velocity(readings: [Reading]) -> Vector {
-  var total = vec2(0.0, 0.0)
-  for reading in readings { total += reading.velocity() }
-  total
-}
 
 // Returns the eastward end of the line along which the velocity varies most. The mean is taken out,
 // so that a steady current across the tide doesn't turn that line. If there's no tide, it's the
@@ -35,18 +34,23 @@ pub fn principal_axis(measured: Record) -> Bearing? {
 
   if measured.readings.all(reading => reading.speed == 0.0) { return none }
 
-  count = F64(measured.readings.size)
-  total = total_velocity(measured.readings)
-  mean = total.scale(1.0 / count)
-  var variance = 0.0, shared_variance = 0.0, northward_excess = 0.0
-  for reading in measured.readings {
-    swing = reading.velocity() - mean
-    variance += swing.length_squared()
-    shared_variance += swing.x * swing.y
-    northward_excess += swing.y * swing.y - swing.x * swing.x
+  var total = vec2(0.0, 0.0), total_weight = 0.0
+  for i, reading in measured.readings {
+    total += reading.velocity().scale(measured.weights[i])
+    total_weight += measured.weights[i]
   }
 
-  axis = if (variance / count).sqrt() < least_tide * mean.length() {
+  mean = total.scale(1.0 / total_weight)
+  var variance = 0.0, shared_variance = 0.0, northward_excess = 0.0
+  for i, reading in measured.readings {
+    weight = measured.weights[i]
+    swing = reading.velocity() - mean
+    variance += weight * swing.length_squared()
+    shared_variance += weight * swing.x * swing.y
+    northward_excess += weight * (swing.y * swing.y - swing.x * swing.x)
+  }
+
+  axis = if (variance / total_weight).sqrt() < least_tide * mean.length() {
     Bearing.of_flow(total)
   } else {
     Bearing.from_degrees((2.0 * shared_variance).atan2(northward_excess).to_degrees() / 2.0)
@@ -97,18 +101,20 @@ pub spec fn Streams.are_split_by(self, floodward: Bearing, slack_speed: Speed) -
     }
 }
 
-pub fn Streams.new(readings: [Reading], floodward: Bearing, slack_speed: Speed) -> Streams {
+pub fn Streams.new(measured: Record, floodward: Bearing, slack_speed: Speed) -> Streams {
   // Each reading appears in exactly one of flood, ebb or slack.
-  claim is_permutation(result.flood + result.ebb + result.slack, readings)
+  claim is_permutation(result.flood + result.ebb + result.slack, measured.readings)
   claim result.are_split_by(floodward, slack_speed)
 
   // So `other_side_swaps_streams` holds of these lists, and not just of the helper.
   claim every one in result.flood { stream_of(one, floodward, slack_speed) is :flood }
   claim every one in result.ebb { stream_of(one, floodward, slack_speed) is :ebb }
 
-  var sorted = Streams { flood: [], ebb: [], slack: [] }
-  for reading in readings {
-    match stream_of(reading, floodward, slack_speed) {
+  var sorted = Streams { flood: [], ebb: [], slack: [], totals: [vec2(0.0, 0.0); 3] }
+  for i, reading in measured.readings {
+    stream = stream_of(reading, floodward, slack_speed)
+    sorted.totals[Int(stream)] += reading.velocity().scale(measured.weights[i])
+    match stream {
       :flood => sorted.flood.push(reading)
       :ebb => sorted.ebb.push(reading)
       :slack => sorted.slack.push(reading)
@@ -129,7 +135,7 @@ pub fn Streams.readings(self, stream: Stream) -> [Reading] {
 // Returns where a stream's water goes on the whole, or none if it has no readings.
 pub fn Streams.direction(self, stream: Stream) -> Bearing? {
   if @readings(stream).is_empty() { return none }
-  Bearing.of_flow(total_velocity(@readings(stream)))
+  Bearing.of_flow(@totals[Int(stream)])
 }
 
 // Returns how far the ebb is from opposite the flood, in tenths of a degree clockwise.

@@ -10,7 +10,7 @@ test "a flood either side of north averages to north, and not south" {
     reading(2, 0.25, 90.0),
     reading(3, 1.5, 165.0),
   ])
-  sorted = Streams(measured.readings, flood_side(measured, degrees(330.0)), 0.25)
+  sorted = Streams(measured, flood_side(measured, degrees(330.0)), 0.25)
   expect (sorted.flood.size, sorted.ebb.size, sorted.slack.size) == (2, 1, 1)
   expect sorted.direction(:flood) == degrees(0.0)
   expect sorted.direction(:ebb) == degrees(165.0)
@@ -19,9 +19,9 @@ test "a flood either side of north averages to north, and not south" {
 
 test "a strong reading counts for more than a weak one in its stream's bearing" {
   // The flood adds up to 3 east and 4 north, and the ebb to 1 west and 0.5 south.
-  flood = [reading(0, 3.0, 90.0), reading(1, 3.5, 0.0), reading(600, 0.5, 0.0)]
+  flood = [reading(0, 3.0, 90.0), reading(1, 3.5, 0.0), reading(5, 0.5, 0.0)]
   others = [reading(2, 1.0, 270.0), reading(3, 0.5, 180.0), reading(4, 0.25, 120.0)]
-  sorted = Streams((copy flood[..]) + others, degrees(45.0), 0.25)
+  sorted = Streams(Record((copy flood[..]) + others), degrees(45.0), 0.25)
   expect sorted.direction(:flood) == degrees(36.9)
   expect sorted.direction(:ebb) == degrees(243.4)
 }
@@ -115,10 +115,10 @@ test "any steady flow is one stream, which is the flood if the user says so or i
   }
 
   measured = Record(readings)
-  told = Streams(readings, flood_side(measured, toward), 0.25)
+  told = Streams(measured, flood_side(measured, toward), 0.25)
   expect told.flood == readings
 
-  assumed = Streams(readings, flood_side(measured, none), 0.25)
+  assumed = Streams(measured, flood_side(measured, none), 0.25)
   goes_east = told.direction(:flood) is some(flow) and flow.tenths < 1800
   expect assumed.readings(if goes_east { :flood } else { :ebb }) == readings
 }
@@ -129,13 +129,13 @@ test "still water has no tide for a rough bearing to be across" {
 }
 
 test "still water is slack, and has no flood or ebb" {
-  sorted = Streams([reading(0, 0.0, 10.0), reading(1, 0.0, 200.0)], degrees(0.0), 0.0)
+  sorted = Streams(Record([reading(0, 0.0, 10.0), reading(1, 0.0, 200.0)]), degrees(0.0), 0.0)
   expect sorted.direction(each(Stream.flood, Stream.ebb)) is none
 }
 
 test "naming the other side as the flood swaps the streams, even square to the axis" {
-  readings = List.filled_by(36, i => reading(i, 1.0, F64(i * 10)))
-  one = Streams(readings, degrees(40.0), 0.25)
-  other = Streams(readings, degrees(220.0), 0.25)
+  measured = Record(List.filled_by(36, i => reading(i, 1.0, F64(i * 10))))
+  one = Streams(measured, degrees(40.0), 0.25)
+  other = Streams(measured, degrees(220.0), 0.25)
   expect one.flood == other.ebb and one.ebb == other.flood
 }

@@ -68,7 +68,7 @@ pub fn Survey.new(take measured: Record, listed: [Rhythm], settings: Settings) -
     settings,
     fit: Fit(measured, listed),
     floodward,
-    streams: Streams(measured.readings, floodward, settings.slack_speed),
+    streams: Streams(measured, floodward, settings.slack_speed),
     heading: energy.best_heading(floodward),
     energy,
     measured,

@@ -16,23 +16,9 @@ pub type Energy {
   pub readonly available: F64,
 } where by_heading.size == half_turn
 
-// A reading stands for half of the time to each neighbour, so a burst of readings doesn't outvote
-// the rest. A step longer than both an hour and the usual one is a gap, and is cut to that length.
-fn hours_covered(measured: Record) -> List<F64> {
-  longest_step = measured.longest_step()
-  var hours = List.filled(measured.readings.size, 0.0)
-  for i, step in measured.steps() {
-    half = min(step, longest_step).float_seconds() / 3600.0 / 2.0
-    hours[i] += half
-    hours[i + 1] += half
-  }
-
-  hours
-}
-
 pub fn Energy.new(measured: Record) -> Energy {
   // Adding up each bearing's energy first makes it cheap to try every heading.
-  hours = hours_covered(measured)
+  hours = measured.hours_covered()
   var by_bearing = List.filled(full_turn, 0.0)
   for i, reading in measured.readings {
     kilowatts = 0.5 * seawater_density * reading.speed.powi(3) / 1000.0

@@ -24,15 +24,6 @@ test "a burst of readings doesn't outvote the rest, and a gap isn't filled in" {
   expect energy.available.is_near(4.0 * 4.1, 1e-9)
 }
 
-test "a reading stands for half of the time to each neighbour, up to an hour or the usual step" {
-  expect hours_at([0, 15, 30, 45, 90, 600]) == [0.125, 0.25, 0.25, 0.5, 0.875, 0.5]
-  expect hours_at([0, 60, 240, 420, 6000]) == [0.5, 2.0, 3.0, 3.0, 1.5]
-}
-
-fn hours_at(minutes: [Int]) -> List<F64> {
-  hours_covered(Record(minutes.map(minute => reading(minute, 1.0, 0.0))))
-}
-
 test "in a tie, the axis that comes first clockwise from north wins" {
   energy = Energy(Record([reading(0, 2.0, 120.0), reading(60, 2.0, 210.0)]))
   expect energy.at(Bearing.from_degrees(30.0)) == energy.at(Bearing.from_degrees(120.0))

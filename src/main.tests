@@ -217,6 +217,33 @@ test "a bad reading stops the run, and leaves an earlier chart alone" with scena
   })
 }
 
+test "a time with an offset may lack its seconds" with scenarios {
+  with_tool(() => {
+    rows = """
+      time,speed,direction
+      2026-03-01T14:30Z,1,60
+      2026-03-01T21:30+01:00,1,240
+      2026-03-01 23:00-03:30,1,60
+      """
+    write_file("in", rows)
+    svg = chart("--flood 60")
+    expect svg.contains(">3 readings over 0.50 days, from 2026-03-01 to 2026-03-02 UTC")
+  })
+}
+
+test "a time without seconds is still refused if it's repeated or impossible" with scenarios {
+  with_tool(() => {
+    (taken, message) = each(
+      ("15:30+01:00", "two readings have the time 2026-03-01T14:30:00Z"),
+      ("15:60Z", "line 3: the time must look like 2026-03-01T14:30:00Z"),
+    )
+    write_file("in", "time,speed,direction\n2026-03-01T14:30:00Z,1,60\n2026-03-01T{taken},1,240\n")
+    expect run_command("in periods --flood 60 -o chart.svg")
+      == CommandResult { exit_code: 1, stderr: "tidal: in: {message}\n" }
+    expect read_file("chart.svg") is none
+  })
+}
+
 test "each kind of failure has its message and exit code" with scenarios {
   with_tool(() => {
     write_file("bad", "name,hours\nM2,soon\n")

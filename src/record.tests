@@ -31,6 +31,27 @@ test "every row becomes one reading, with its own speed and bearing" (
   expect parse("time,speed,direction\n{rows.join("\n")}", convention).readings == expected
 }
 
+test "a time without seconds is accepted just when it would be with :00, and means the same" {
+  for date in ["2026-03-01T", "2028-02-29 ", "2026-02-29T", "0000-01-01t", "9999-12-31T", ""] {
+    for clock in ["00:00", "14:30", "23:59", "24:00", "15:60", "4:30", "14:3é"] {
+      for offset in ["", "Z", "z", "+01:00", "-03:30", "+0545", "-01", "+24:00", "+1", " Z", "é"] {
+        expect parse_time("{date}{clock}{offset}") == parse_time("{date}{clock}:00{offset}")
+      }
+    }
+  }
+}
+
+test "a time is read as UTC, whether it has its seconds, its offset, both or neither" {
+  (clock, offset) = each(("14:30", ""), ("14:30", "Z"), ("15:30", "+01:00"), ("11:00", "-0330"))
+  expect parse_time("2026-03-01T{clock}{each("", ":00")}{offset}")
+    == Moment.from_seconds(1_772_375_400)
+}
+
+test "an hour alone or a fraction of a minute is refused, and not misread" {
+  clock = each("14", "14:30:", "14:30.5", "14:30,5")
+  expect parse_time("2026-03-01T{clock}{each("", "Z", "+01", "+01:00")}") is none
+}
+
 test "a spreadsheet's byte-order mark and blank lines lose no reading" {
   expect parse("\u{FEFF}{first_rows}\n2026-03-01 00:10,1,70\n\n", :toward).readings.size == 2
 }

@@ -36,6 +36,8 @@
 ## Other rules
 - Columns are found by name in any order or case, and other columns are ignored.
 - Readings may come in any order. There must be at least two, and no two at the same time.
+- A time without seconds is accepted just when it would be with `:00`, and means the same. A fraction
+  of a minute, such as 14:30.5, is refused.
 - There must be at least one rhythm, and no two with the same name.
 - Directions are rounded to a tenth of a degree as they're read, and 360 is north. Nothing corrects
   a magnetic bearing to a true one.

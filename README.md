@@ -14,11 +14,12 @@ that it had to drop, and says why.
 That charts a made-up month, which is too short to tell K2 from S2, or P1 from K1.
 
 Both inputs are CSV. In the readings, speeds are in m/s, directions are in degrees clockwise from
-north, and a time with no offset is UTC:
+north, a time may lack its seconds, and a time with no offset is UTC:
 
     time,speed,direction
     2026-03-01T00:00:00Z,1.82,61.5
     2026-03-01 00:10,1.95,63
+    2026-03-01T01:20+01:00,2.04,64
 
 List the most important periods first. A rhythm is dropped if it's too close to any that's listed
 before it, even one that was itself dropped:

@@ -196,7 +196,16 @@ proof fn cover_is_bounded(steps: [Duration], longest: Int) {
 
 // Loggers often leave out the offset, which is then UTC, and the seconds.
 fn parse_time(text: Str) -> Moment? {
-  time.parse(text) else time.parse("{text}Z") else time.parse("{text}:00Z")
+  time.parse(text) else time.parse("{text}Z") else parse_without_seconds(text)
+}
+
+fn parse_without_seconds(text: Str) -> Moment? {
+  up_to_minute = try text.slice(0, "2026-03-01T14:30".size)
+  rest = text[up_to_minute.size..]
+  if rest.starts_with(".") { return none }  // A fraction of a minute would become one of a second.
+
+  offset = if rest.is_empty() { "Z" } else { rest }
+  time.parse("{up_to_minute}:00{offset}")
 }
 
 fn parse_speed(text: Str) -> Speed? { Speed.of(try text.to_float()) }

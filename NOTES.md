@@ -1,26 +1,7 @@
 # Notes
 
 ## Open questions about the spec
-- **Which way is the flood?** Currents alone can't say, since it takes the water level or a map.
-  The user can give a rough bearing. Without one, the flood is taken to be the eastward stream
-  (northward, if the tide runs due north and south), and the chart says that this was assumed.
-  "Eastward" goes by the tide's axis, so of streams toward 355° and 190°, it's the first.
-- **What if the current never turns?** If the velocity varies by under a tenth of the steady flow (as
-  a root mean square), the steady flow's line is taken as the tide's axis, so a river is one stream.
-  Above that, a current that only swings from side to side is split into a flood and an ebb, which
-  may be just 10° apart. The alternative is to call it one stream unless it reverses.
-- **Which of two close rhythms is dropped?** The one that's later in the list, so the list should
-  begin with the strongest. A record that can't separate them can't say which is stronger.
-- **How long is a record with gaps?** From its first reading to its last, less each gap that's over
-  five times as long as the time that the readings cover before it, or after it. So a few readings
-  with wrong dates add next to nothing, while a second visit of a day bridges up to five days. The
-  spec doesn't say how much of a second visit is enough. Counting no gap at all would be safer, but
-  would drop rhythms from a meter that records in bursts or only by day.
-- **What kind of turbine?** One that works both ways along a fixed axis, and whose power goes with
-  the cube of the flow along that axis. It has no cut-in speed, rated power or losses.
-- **What about a missing value?** A row with a blank or impossible value stops the run, since
-  skipping it would leave a reading out of flood, ebb and slack. A speed above 50 m/s counts as
-  impossible, to catch codes such as 99 and 9999. The spec gives no such limit.
+None.
 
 ## Rules that must always hold
 1. Two rhythms too close to separate in my record are never both fitted. No rhythm is fitted if my
@@ -35,6 +16,8 @@
 
 ## Other rules
 - Columns are found by name in any order or case, and other columns are ignored.
+- A row with a blank or impossible value stops the run. A speed above 50 m/s counts as impossible, to
+  catch codes such as 99 and 9999.
 - Readings may come in any order. There must be at least two, and no two at the same time.
 - A time without seconds is accepted just when it would be with `:00`, and means the same. A fraction
   of a minute, such as 14:30.5, is refused.
@@ -42,6 +25,7 @@
 - Directions are rounded to a tenth of a degree as they're read, and 360 is north. Nothing corrects
   a magnetic bearing to a true one.
 - A steady flow is always fitted with the rhythms, and the ellipses are centred on it.
+- Of two close rhythms, the one that's later in the list is dropped.
 - A rhythm is also dropped if its period is longer than the record, or at most twice the median
   time between readings.
 - It's dropped too if, at the times of the readings, fitting it would make any part of the fit more
@@ -49,14 +33,24 @@
   counts as if it were repeated in proportion to its weight.
 - A gap is a step between readings that's longer than both an hour and the median step. In the time
   that readings cover, it counts as the longer of those two.
+- For choosing rhythms, a record runs from its first reading to its last, less each gap that's over
+  five times as long as the time that the readings cover before it, or after it.
 - The reason given is the first that holds of too slow, too fast, too close and too patchy. For too
   close, the chart names the first such rhythm that's fitted, or else the first that's dropped.
 - A rhythm that's too slow or too close only without the gaps that don't count is called too patchy.
 - If all the rhythms are dropped, the rest is still drawn.
 - The tide's axis is the line along which the velocity varies most. `--flood` only chooses one of
   its ends, and is refused if it's more than 80° from both. Still water has no axis, and takes any.
+- If the velocity varies by under a tenth of the steady flow (as a root mean square), the steady
+  flow's line is taken as the tide's axis, so a river is one stream. Above that, a current that swings
+  without reversing may be split into a flood and an ebb.
+- Without `--flood`, the flood is the stream at the axis's eastward end (northward, if the tide runs
+  due north and south), and the chart says that this was assumed. So of streams toward 355° and 190°,
+  it's the first.
 - A stream's bearing is that of the weighted sum of its readings' velocities. An empty stream has
   none, and the chart says so.
+- The turbine works both ways along a fixed axis, and its power goes with the cube of the flow along
+  that axis. It has no cut-in speed, rated power or losses.
 - Energy comes from all the readings, including slack ones, and not from the fit. Seawater weighs
   1,025 kg/m³.
 - For energy, a reading stands for half of the time to each neighbour. The rest of a gap isn't

@@ -13,8 +13,8 @@ that it had to drop, and says why.
 
 That charts a made-up month, which is too short to tell K2 from S2, or P1 from K1.
 
-Both inputs are CSV. In the readings, speeds are in m/s, directions are in degrees clockwise from
-north, a time may lack its seconds, and a time with no offset is UTC:
+Both inputs are CSV, and must be UTF-8. In the readings, speeds are in m/s, and directions are in
+degrees clockwise from north. A time may lack its seconds, and one with no offset is UTC:
 
     time,speed,direction
     2026-03-01T00:00:00Z,1.82,61.5

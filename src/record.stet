@@ -8,7 +8,7 @@ import ./sheet { Invalid }
 const max_speed = 50.0
 
 // A gap counts toward a record's length if it's at most this many times as long as the time that
-// the readings cover on each side of it. The spec gives no figure, so NOTES.md asks the owner.
+// the readings cover on each side of it.
 const max_gap_ratio = 5
 
 pub type Speed = F64 where 0.0 <= it <= max_speed

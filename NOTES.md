@@ -1,7 +1,11 @@
 # Notes
 
 ## Open questions about the spec
-None.
+- Should a yield also need enough readings? Two like readings 28 days apart are long enough, and a
+  steady flow explains 100% of them. They get a yield with no warning, though every tide is dropped.
+- Should a tie in yield go to the middle of the tied headings? In a river above the turbine's rated
+  speed, a wide range of headings tie. The first clockwise from north wins, which is usually at the
+  edge of that range, and well off the flow.
 
 ## Rules that must always hold
 1. Two rhythms too close to separate in my record are never both fitted. No rhythm is fitted if my
@@ -9,10 +13,14 @@ None.
 2. Every rhythm that I list is either fitted or named on the chart as dropped, with a true reason.
 3. Each reading appears in exactly one of flood, ebb or slack.
 4. Bearings always show where the water is going.
-5. No heading captures more energy than the one that the chart recommends.
+5. No heading gives my turbine a greater yield that year than the one recommended. Without
+   `--turbine`, no heading captures more of the record's energy.
 6. Each ellipse is the path that its rhythm traces in the least-squares fit of my readings, with
    every reading counting for the time that it stands for.
 7. The weights change no figure of an evenly spaced record.
+8. Every ten minutes of the year counts in exactly one month, at a power from zero to my curve's
+   greatest.
+9. I never get a yield from a record that's too short or a fit that explains too little.
 
 ## Other rules
 - Columns are found by name in any order or case, and other columns are ignored.
@@ -49,12 +57,19 @@ None.
   it's the first.
 - A stream's bearing is that of the weighted sum of its readings' velocities. An empty stream has
   none, and the chart says so.
-- The turbine works both ways along a fixed axis, and its power goes with the cube of the flow along
-  that axis. It has no cut-in speed, rated power or losses.
+- Without `--turbine`, the turbine works both ways along a fixed axis, and its power goes with the
+  cube of the flow along that axis. It has no cut-in speed, rated power or losses.
 - Energy comes from all the readings, including slack ones, and not from the fit. Seawater weighs
   1,025 kg/m³.
 - For energy, a reading stands for half of the time to each neighbour. The rest of a gap isn't
   filled in, and the chart then says how many of the record's days the energy is for.
 - The turbine's heading is given by its end on the flood's side. In an exact tie, the axis that
   comes first clockwise from north wins. Still water has no heading.
-- The chart is never saved over an input.
+- The chart is never saved over an input, including the power curve.
+- A predicted speed is rounded to nine decimal places before it meets the curve, so a steady flow at
+  just a row's speed gets that row's power.
+- A mistake in a file, or a `--flood` across the tide, is reported before a yield is refused.
+- A refusal never rounds its figure up to the one that's needed: 79.99% is given as 79.9%.
+- A lull isn't broken by the end of a month, and those at the year's two ends aren't joined.
+- With `--report` and `-o`, the chart is saved first, and there's no report if it can't be.
+- In the report, control characters in a rhythm's name are replaced, so that it can't add a line.

@@ -210,13 +210,17 @@ fn parse_without_seconds(text: Str) -> Moment? {
 
 fn parse_speed(text: Str) -> Speed? { Speed.of(try text.to_float()) }
 
+pub fn read_speed(cell: Str, line: Int) -> Speed {
+  parse_speed(cell)
+    else fail Invalid.at(line, "the speed must be from 0 to {max_speed} metres a second")
+}
+
 pub fn parse(text: Str, convention: Convention) -> Record {
   var readings = List<Reading>()
   sheet.each_row(text, ["time", "speed", "direction"], (line, cells) => {
     taken = parse_time(cells[0])
       else fail Invalid.at(line, "the time must look like 2026-03-01T14:30:00Z")
-    speed = parse_speed(cells[1])
-      else fail Invalid.at(line, "the speed must be from 0 to {max_speed} metres a second")
+    speed = read_speed(cells[1], line)
     direction = Bearing.read(cells[2])
       else fail Invalid.at(line, "the direction must be from 0 to 360 degrees")
     readings.push(Reading { time: taken, speed, toward: convention.destination(direction) })

@@ -1,7 +1,7 @@
 // Separates a record into a steady flow and tidal rhythms.
 import ./bearing { Vector }
 import ./ellipse { Ellipse }
-import ./least_squares { Equations }
+import ./least_squares { Equations, phase }
 import ./record { Record }
 import ./rhythms { Dropped, Rhythm, Sampling }
 
@@ -60,4 +60,23 @@ pub fn Fit.new(measured: Record, listed: [Rhythm]) -> Fit {
   })
 
   Fit { steady: solution.steady, fitted, dropped: choice.dropped }
+}
+
+// Predicts the velocity this long after the record's start, or before it if `elapsed` is negative.
+pub fn Fit.at(self, elapsed: Duration) -> Vector {
+  var flow = @steady
+  for one in @fitted { flow += one.ellipse.at(phase(elapsed, one.rhythm.period)) }
+  flow
+}
+
+// Returns the share of the record's flow that the fit explains, which is all of it in still water.
+pub fn Fit.share_explained(self, measured: Record) -> F64 {
+  var squared_errors = 0.0, squared_speeds = 0.0
+  for i, reading in measured.readings {
+    error = reading.velocity() - @at(reading.time - measured.start())
+    squared_errors += measured.weights[i] * error.length_squared()
+    squared_speeds += measured.weights[i] * reading.speed * reading.speed
+  }
+
+  if squared_speeds == 0.0 { 1.0 } else { 1.0 - squared_errors / squared_speeds }
 }

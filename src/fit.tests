@@ -163,3 +163,27 @@ test "a fit to noise at uneven times and any rates leaves the least squared erro
 
   expect in_common.all(sum => sum.length() < 5e-12)
 }
+
+test "the fit predicts the tide long before and after the record" {
+  found = Fit(measure(half_hours(3, 33), tide), [m2, s2])
+  hours = each(-1_100_003, -7, 0, 500, 1_500_001)
+  expect (found.at(1h * hours) - tide(F64(72 + hours))).length() < 1e-3
+}
+
+test "the share explained is of the squared speeds, with the steady flow's included" {
+  // The steady flow's mean square is 1, and the tide's is 2.
+  measured = measure(half_hours(0, 10), hours => vec2(1.0 + 2.0 * (tau * hours / 12.0).cos(), 0.0))
+  expect Fit(measured, []).share_explained(measured).is_near(1.0 / 3.0, 1e-12)
+  expect Fit(measured, [s2]).share_explained(measured).is_near(1.0, 1e-12)
+}
+
+test "the share explained is weighted by time" {
+  // These stand for 10, 10, 35 and 60 minutes, and the water moves only in the last.
+  measured = measure([0, 10, 20, 200], hours => vec2(if hours > 1.0 { 2.0 } else { 0.0 }, 0.0))
+  expect Fit(measured, []).share_explained(measured).is_near(60.0 / 115.0, 1e-12)
+}
+
+test "all of still water is explained" {
+  measured = measure(half_hours(0, 2), _ => vec2(0.0, 0.0))
+  expect Fit(measured, [m2]).share_explained(measured) == 1.0
+}

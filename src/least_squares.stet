@@ -23,7 +23,7 @@ pub type Equations {
 
 pub data Solution { steady: Vector, ellipses: List<Ellipse> }
 
-fn phase(elapsed: Duration, period: Period) -> F64 {
+pub fn phase(elapsed: Duration, period: Period) -> F64 {
   tau * F64(elapsed.micros() % period.micros()) / F64(period.micros())
 }
 

@@ -1,0 +1,53 @@
+// Whether a record and its fit are good enough to predict a year from.
+import ./fit { Fit }
+import ./record { Record }
+
+const day = 24h
+const least_days = 15
+const ample_days = 28
+const least_explained = 0.8
+
+pub type Trust { pub readonly explained: F64, pub readonly is_rough: Bool }
+
+pub type Refusal = too_short(length: Duration, has_strays: Bool) | poor_fit(explained: F64)
+
+pub spec fn is_enough(measured: Record, found: Fit) -> Bool {
+  measured.length_without_strays() >= 360h and found.share_explained(measured) >= 0.8
+}
+
+pub fn Trust.new(measured: Record, found: Fit) -> Trust {
+  claim succeeds == is_enough(measured, found)
+  claim if succeeds { result.is_rough == (measured.length_without_strays() < 672h) }
+
+  length = measured.length_without_strays()
+  if length < day * least_days { fail Refusal.too_short(length, length < measured.length()) }
+
+  explained = found.share_explained(measured)
+  if not (explained >= least_explained) { fail Refusal.poor_fit(explained) }  // NaN is refused too.
+
+  Trust { explained, is_rough: length < day * ample_days }
+}
+
+pub fn Trust.warning(self) -> Text? {
+  if @is_rough {
+    "the record is under {ample_days} days, so this yield is rough"
+  } else {
+    none
+  }
+}
+
+// Each figure is kept from rounding up to the one that's needed, which would make no sense.
+pub fn Refusal.message(self) -> Text {
+  match self {
+    :too_short(length, has_strays) => {
+      days = min(length.float_seconds() / day.float_seconds(), F64(least_days) - 0.01).to_fixed(2)
+      strays = if has_strays { " without the gaps to its stray readings" } else { "" }
+      "the record is {days} days long{strays}, and a yield needs {least_days} days"
+    }
+    :poor_fit(explained) => {
+      needed = 100.0 * least_explained
+      percent = (100.0 * explained).clamp(0.0, needed - 0.1).to_fixed(1)
+      "the fit explains {percent}% of the flow, and a yield needs {needed}%"
+    }
+  }
+}

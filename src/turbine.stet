@@ -1,20 +1,17 @@
 // The energy that flows through a fixed, two-way turbine at each heading.
 import math
 import ./bearing { Bearing, full_turn, half_turn, north }
+import ./headings { Amount, ByHeading }
 import ./record { Record }
 
 const seawater_density = 1025.0  // kg/m³
 
-// Energies are in kilowatt-hours for each square metre of rotor, over the time covered. The bound
-// also rules out NaN, which would win the search for the best heading, since nothing is above it.
-type KilowattHours = F64 where it >= 0.0
-
+// Energies are in kilowatt-hours for each square metre of rotor, over the time covered.
 pub type Energy {
-  // There's one for each tenth of a degree up to 180°, after which they repeat.
-  by_heading: List<KilowattHours>,
+  by_heading: ByHeading,
   // What a turbine would capture if it always turned to face the flow.
   pub readonly available: F64,
-} where by_heading.size == half_turn
+}
 
 pub fn Energy.new(measured: Record) -> Energy {
   // Adding up each bearing's energy first makes it cheap to try every heading.
@@ -26,19 +23,19 @@ pub fn Energy.new(measured: Record) -> Energy {
   }
 
   share_at_angle = List.filled_by(full_turn, tenths => north.turned(tenths).unit().y.abs().powi(3))
-  by_heading = List.filled_by(half_turn, heading => {
+  amounts = List.filled_by(half_turn, heading => {
     var captured = 0.0
     for toward, energy in by_bearing {
       captured += energy * share_at_angle[(toward - heading).abs()]
     }
 
-    KilowattHours.of(captured) else panic("no speed, time or share is negative")
+    Amount.of(captured) else panic("no speed, time or share is negative")
   })
 
-  Energy { by_heading, available: math.sum(by_bearing) }
+  Energy { by_heading: ByHeading { amounts }, available: math.sum(by_bearing) }
 }
 
-pub fn Energy.at(self, heading: Bearing) -> F64 { @by_heading[heading.tenths % half_turn] }
+pub fn Energy.at(self, heading: Bearing) -> F64 { @by_heading.at(heading) }
 
 // Returns the best axis by its end on the flood's side, or none if the water never moves.
 pub fn Energy.best_heading(self, floodward: Bearing) -> Bearing? {
@@ -56,12 +53,5 @@ pub fn Energy.best_heading(self, floodward: Bearing) -> Bearing? {
 
   claim if result is some(best) { best.angle_to(floodward) <= 900 }
 
-  if @available == 0.0 { return none }
-
-  var best = 0
-  for heading, energy in @by_heading {
-    if energy > @by_heading[best] { best = heading }
-  }
-
-  north.turned(best).end_nearer(floodward)
+  if @available == 0.0 { none } else { @by_heading.best(floodward) }
 }

@@ -3,11 +3,16 @@ import cli
 import io
 import system
 import ./bearing { Bearing }
+import ./calendar { Year }
 import ./chart/page
+import ./forecast { Plan }
+import ./power_curve
 import ./record { Convention, Speed }
 import ./rhythms
 import ./sheet
+import ./streams { AcrossTheTide }
 import ./survey { Settings, Survey }
+import ./trust { Refusal }
 
 // Draws a current meter's tidal ellipses, and the best heading for a fixed turbine, as SVG.
 data Options {
@@ -17,7 +22,9 @@ data Options {
   flood: Bearing?,  // roughly where the flood goes (otherwise it's the eastward stream)
   slack: Speed = 0.25,  // water is slack up to this many m/s
   directions: Convention = :toward,  // whether the file says where water goes or comes from
-}
+  turbine: cli.File?,  // predict the yield of this power curve: CSV with the columns speed and kw
+  year: Year?,  // the calendar year to predict
+} where (turbine is none) == (year is none), "--turbine and --year each need the other"
 
 Options is cli.Cli {
   readings as "READINGS",
@@ -25,7 +32,9 @@ Options is cli.Cli {
   out as "-o --out FILE",
   flood as "--flood DEGREES",
   slack as "--slack SPEED",
-  directions as "--directions"
+  directions as "--directions",
+  turbine as "--turbine FILE",
+  year as "--year YEAR"
 }
 
 // Each holds the message for the user.
@@ -37,6 +46,9 @@ claim before io.save_or_print(out, _) {
     any cli.read<Options>(_, _, _, _, _) returned options {
       io.is_same_file(options.readings.path(), chart) returned false
         and io.is_same_file(options.periods.path(), chart) returned false
+        and if options.turbine is some(curve) {
+          io.is_same_file(curve.path(), chart) returned false
+        }
     }
   }
 }
@@ -54,6 +66,15 @@ fn read_input(file: cli.File, out: cli.File?) -> Text {
   text
 }
 
+fn read_plan(options: Options) -> Plan? {
+  file = try options.turbine
+  curve = power_curve.parse(read_input(file, options.out)) catch sheet.Invalid(e) {
+    fail Failure.bad_data("{file.text()}: {e.message}")
+  }
+
+  Plan { curve, year: try options.year }
+}
+
 fn run(options: Options) {
   measured = record.parse(
     read_input(options.readings, options.out),
@@ -66,11 +87,19 @@ fn run(options: Options) {
     fail Failure.bad_data("{options.periods.text()}: {e.message}")
   }
 
-  settings = Settings { rough_flood: options.flood, slack_speed: options.slack }
-  site = Survey(measured, listed, settings) catch e {
-    fail Failure.bad_arguments(
-      "--flood points across the tide, which runs toward {e.axis} and {e.axis.opposite()}"
-    )
+  settings = Settings {
+    rough_flood: options.flood,
+    slack_speed: options.slack,
+    plan: read_plan(options),
+  }
+
+  site = Survey(measured, listed, settings) catch failure {
+    match failure {
+      AcrossTheTide(e) => fail Failure.bad_arguments(
+        "--flood points across the tide, which runs toward {e.axis} and {e.axis.opposite()}"
+      )
+      Refusal(refusal) => fail Failure.bad_data(refusal.message())
+    }
   }
 
   chart = page.draw(site)

@@ -275,3 +275,67 @@ test "a reader that goes away ends the tool with 141" with scenarios {
     expect process.wait_for_exit(1m) == 141
   })
 }
+
+const curve_rows = "speed,kw\n1,0\n2,100\n"
+const for_2027 = "--turbine curve --year 2027"
+
+// The readings become those of a river that runs toward 200° at 1.5 m/s.
+fn with_river(days: Int, scene: fn()) {
+  var rows = "time,speed,direction\n"
+  for i in 0..=6 * days { rows.add("{Moment.epoch() + 4h * i},1.5,200\n") }
+  with_tool(() => {
+    write_file("in", rows)
+    write_file("periods", "name,hours\nM2,12.4206012\n")
+    write_file("curve", curve_rows)
+    scene()
+  })
+}
+
+test "a turbine and a year put the yield on the chart, whatever is slack" with scenarios {
+  with_river(28, () => {
+    svg = chart("{for_2027} --slack 2")
+    expect svg.contains(">Turbine 020.0°<") and svg.contains("438.0 MWh")
+  })
+}
+
+test "a turbine and a year from 1900 to 2200 each need the other" with scenarios {
+  with_river(28, () => {
+    for (options, words) in [
+      ("--turbine curve", "each need the other"),
+      ("--year 2027", "each need the other"),
+      ("--turbine curve --year 1899", "1900"),
+      ("--turbine curve --year 2201", "2200"),
+    ] {
+      result = run_command("in periods {options}")
+      expect (result.exit_code, result.stdout) == (2, "") and result.stderr.contains(words)
+    }
+  })
+}
+
+test "the power curve is treated like the other inputs" with scenarios {
+  with_river(28, () => {
+    expect run_command("in periods {for_2027} -o ./curve")
+      == CommandResult { exit_code: 2, stderr: "tidal: the chart would overwrite curve\n" }
+    expect read_file("curve") == curve_rows
+    expect run_command("in periods --turbine x --year 2027")
+      == CommandResult { exit_code: 2, stderr: "tidal: \"x\": no such file or folder\n" }
+
+    write_file("curve", "speed,kw\n0.7,4\n2,100\n2,90\n")
+    expect run_command("in periods {for_2027}") == CommandResult {
+      exit_code: 1,
+      stderr: "tidal: curve: line 4: the speed must be above that of the row before\n",
+    }
+  })
+}
+
+test "a refused yield leaves an earlier chart alone" with scenarios {
+  with_river(14, () => {
+    write_file("chart.svg", "earlier")
+    expect run_command("in periods {for_2027} -o chart.svg") == CommandResult {
+      exit_code: 1,
+      stderr: "tidal: the record is 14.00 days long, and a yield needs 15 days\n",
+    }
+
+    expect read_file("chart.svg") == "earlier"
+  })
+}

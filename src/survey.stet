@@ -1,12 +1,14 @@
 // Everything that the chart shows about a site.
 import ./bearing { Bearing }
 import ./fit { Fit }
+import ./forecast { Forecast, Plan }
 import ./record { Record, Speed }
 import ./rhythms { Rhythm }
 import ./streams { Streams, flood_side }
+import ./trust
 import ./turbine { Energy }
 
-pub data Settings { rough_flood: Bearing?, slack_speed: Speed }
+pub data Settings { rough_flood: Bearing?, slack_speed: Speed, plan: Plan? = none }
 
 // Other modules can't make or change one, so the claims of `Survey.new` hold of every chart.
 pub type Survey {
@@ -14,8 +16,9 @@ pub type Survey {
   pub readonly fit: Fit,
   pub readonly floodward: Bearing,  // The end of the tide's axis that the flood goes toward.
   pub readonly streams: Streams,
-  pub readonly heading: Bearing?,
+  pub readonly heading: Bearing?,  // It goes by the forecast if there's one, or else by the energy.
   pub readonly energy: Energy,
+  pub readonly forecast: Forecast?,
   pub readonly measured: Record,
 }
 
@@ -36,11 +39,22 @@ pub fn Survey.new(take measured: Record, listed: [Rhythm], settings: Settings) -
     )
   }
 
-  claim if succeeds and result.heading is some(best) {
+  claim if succeeds and settings.plan is none and result.heading is some(best) {
     every other: Bearing { result.energy.at(other) <= result.energy.at(best) }
   }
 
-  claim if succeeds { (result.heading is none) == (result.energy.available == 0.0) }
+  claim if succeeds and settings.plan is none {
+    (result.heading is none) == (result.energy.available == 0.0) and result.forecast is none
+  }
+
+  claim if succeeds and settings.plan is some(plan) {
+    result.forecast is some(made)
+      and result.heading == made.heading
+      and made.is_best(result.floodward)
+      and made.keeps_to(plan)
+      and trust.is_enough(old measured, result.fit)
+  }
+
   claim if succeeds and result.heading is some(best) { best.angle_to(result.floodward) <= 900 }
   claim if succeeds {
     result.streams.are_split_by(result.floodward, settings.slack_speed)
@@ -50,11 +64,13 @@ pub fn Survey.new(take measured: Record, listed: [Rhythm], settings: Settings) -
     result.floodward.angle_to(rough) <= 800
   }
 
-  claim if settings.rough_flood is none { succeeds and result.floodward.tenths < 1800 }
+  claim if succeeds and settings.rough_flood is none { result.floodward.tenths < 1800 }
 
   // A rough bearing only chooses an end of the tide's axis, and is refused only if it can't.
   spec axis = streams.principal_axis(old measured)
-  claim fails == streams.is_across(settings.rough_flood, axis)
+  spec is_untrusted =
+    settings.plan is not none and not trust.is_enough(old measured, Fit(old measured, listed))
+  claim fails == (streams.is_across(settings.rough_flood, axis) or is_untrusted)
   claim if succeeds and axis is some(end) { result.floodward.tenths % 1800 == end.tenths }
 
   // The chart describes the record and the settings that its figures came from.
@@ -64,13 +80,16 @@ pub fn Survey.new(take measured: Record, listed: [Rhythm], settings: Settings) -
 
   floodward = flood_side(measured, settings.rough_flood)
   energy = Energy(measured)
+  found = Fit(measured, listed)
+  predicted = settings.plan.map(plan => Forecast(plan, measured, found, floodward))
   Survey {
     settings,
-    fit: Fit(measured, listed),
+    fit: found,
     floodward,
     streams: Streams(measured, floodward, settings.slack_speed),
-    heading: energy.best_heading(floodward),
+    heading: if predicted is some(made) { made.heading } else { energy.best_heading(floodward) },
     energy,
+    forecast: predicted,
     measured,
   }
 }

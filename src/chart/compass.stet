@@ -78,7 +78,8 @@ fn dial(scale: Scale) -> Html {
 
 // The speeds are written across the tide, where the cloud is thinnest.
 fn ring_labels(site: Survey, scale: Scale) -> Html {
-  across = (site.heading else north).turned(quarter_turn).end_nearer(north.opposite())
+  busiest = site.energy.best_heading(site.floodward) else north
+  across = busiest.turned(quarter_turn).end_nearer(north.opposite())
   Html.join(List.filled_by(scale.rings, i => {
     at = along(across, min(radius * F64(i + 1) / F64(scale.rings), radius - 20.0))
     unit = if i + 1 == scale.rings { " m/s" } else { "" }

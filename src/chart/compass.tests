@@ -3,7 +3,7 @@ import ../record { Speed }
 import ../rhythms
 import ../samples
 import ./reader { Drawing, degrees_apart, degrees_on_page, leading_number }
-import ./sites { Tide, hourly_site, tidal_site, velocity }
+import ./sites { Tide, hourly_site, river_site, tidal_site, velocity }
 
 data Plot { drawing: Drawing, middle: Point, rim: F64, rim_speed: F64 }
 
@@ -171,6 +171,23 @@ test "the turbine's axis follows the energy, and not the tide's axis or the floo
   plot = Plot(site)
   expect plot.degrees_off(plot.drawing.one("polyline", "axis turbine").points()[1], 352.0) < 0.05
   expect plot.drawing.one("text", "turbine").words == "Turbine 352.0°"
+}
+
+test "a real turbine's axis follows its yield, and nothing else on the compass moves" {
+  (speed, heading) = each((2.0, some(10.0)), (0.4, none))
+  site = river_site(speed)
+  plot = Plot(site)
+  if heading is some(degrees) {
+    expect plot.degrees_off(plot.drawing.one("polyline", "axis turbine").points()[1], degrees)
+      < 0.05
+    expect plot.drawing.one("text", "turbine").words == "Turbine 010.0°"
+  } else {
+    expect not plot.drawing.shapes.any(shape => shape.has_class("turbine"))
+  }
+
+  ideal = Plot(Survey(site.measured, [], survey.Settings { ..site.settings, plan: none }))
+  expect plot.drawing.shapes.filter(shape => not shape.has_class("turbine"))
+    == ideal.drawing.shapes.filter(shape => not shape.has_class("turbine"))
 }
 
 test "each ellipse is its rhythm's path round the steady flow, with an arrow the way that it turns" {

@@ -2,10 +2,10 @@
 import markup
 import vectors { vec2 }
 import ../bearing { Bearing, angle_text }
+import ../forecast { Forecast }
 import ../record { Record }
 import ../streams { Stream, misalignment }
 import ../survey { Survey }
-import ../turbine { Energy }
 import ./svg { Point }
 
 const panel_width = 312.0
@@ -16,8 +16,15 @@ fn percent(share: F64) -> Text { "{(100.0 * share).to_fixed(1)}%" }
 
 pub fn days(length: Duration) -> Text { (length.float_seconds() / 86_400.0).to_fixed(2) }
 
-// Plots the share of the energy that's captured at each heading, with the best in the middle.
-fn energy_curve(energy: Energy, best: Bearing, corner: Point, size: Point) -> Html {
+// Plots each heading's share, with the best in the middle, and leaves `at` below the caption.
+fn heading_curve(
+  best: Bearing,
+  caption: Str,
+  edit at: Point,
+  share_at: fn(Bearing) -> F64,
+) -> Html {
+  corner = at + vec2(34.0, 8.0)
+  size = vec2(text_width - 34.0, 140.0)
   origin = corner + vec2(size.x / 2.0, size.y)
   per_unit = vec2(size.x / 180.0, -size.y)
   var out: Html = ""
@@ -35,13 +42,15 @@ fn energy_curve(energy: Energy, best: Bearing, corner: Point, size: Point) -> Ht
 
   var curve = List<Point>()
   for degrees in -90..=90 {
-    share = energy.at(best.turned(10 * degrees)) / energy.available
+    share = share_at(best.turned(10 * degrees))
     curve.push(origin + per_unit.times(vec2(F64(degrees), share)))
   }
 
   out.add(svg.line("arrow turbine", curve))
   out.add(svg.circle("solid turbine", curve[90], 4.0))
   out.add(svg.polygon("tint turbine", curve + [corner + size, corner + vec2(0.0, size.y)]))
+  at.y += 186.0
+  out.add(svg.paragraph("muted", edit at, text_width, caption))
   out
 }
 
@@ -54,22 +63,50 @@ fn note_on_gaps(measured: Record, edit at: Point) -> Html {
   svg.paragraph("warning", edit at, text_width, note)
 }
 
+fn both_ends(best: Bearing, edit at: Point) -> Html {
+  out = svg.text("title turbine", at + vec2(0.0, 8.0), "{best} / {best.opposite()}")
+  at.y += 34.0
+  out
+}
+
+fn warning(made: Forecast, edit at: Point) -> Html {
+  words = made.trust.warning() else return ""
+  svg.paragraph("warning", edit at, text_width, "Warning: {words}.")
+}
+
+fn best_for_yield(made: Forecast, edit at: Point) -> Html {
+  best = made.heading else {
+    note = "None: this turbine would yield nothing in {made.plan.year}."
+    return Html.join([svg.paragraph("warning", edit at, text_width, note), warning(made, edit at)])
+  }
+
+  total = made.production.total()
+  summary = "On this axis, this turbine would yield {total.to_fixed(1)} MWh in {made.plan.year}."
+  caption = "Share of the best yield at each heading"
+  var out = both_ends(best, edit at)
+  out.add(svg.paragraph("", edit at, text_width, summary))
+  out.add(warning(made, edit at))
+  out.add(heading_curve(best, caption, edit at, heading => made.yields.at(heading) / total))
+  out
+}
+
 fn best_heading(site: Survey, edit at: Point) -> Html {
+  if site.forecast is some(made) { return best_for_yield(made, edit at) }
+
   best = site.heading
     else return svg.paragraph("warning", edit at, text_width, "None: the water never moves.")
 
-  var out = svg.text("title turbine", at + vec2(0.0, 8.0), "{best} / {best.opposite()}")
-  at.y += 34.0
-
+  var out = both_ends(best, edit at)
   captured = site.energy.at(best)
   summary = "On this axis, {captured.to_fixed(1)} kWh flowed through each m² of a two-way rotor. "
     + "That's {percent(captured / site.energy.available)} of what it would get by turning to face "
     + "the flow."
   out.add(svg.paragraph("", edit at, text_width, summary))
   out.add(note_on_gaps(site.measured, edit at))
-  out.add(energy_curve(site.energy, best, at + vec2(34.0, 8.0), vec2(text_width - 34.0, 140.0)))
-  at.y += 186.0
-  out.add(svg.paragraph("muted", edit at, text_width, "Share of the energy at each heading"))
+  out.add(heading_curve(best, "Share of the energy at each heading", edit at, heading => {
+    site.energy.at(heading) / site.energy.available
+  }))
+
   out
 }
 

@@ -2,7 +2,7 @@ import ../record { Record }
 import ../samples { reading }
 import ../survey { Settings }
 import ./reader { Drawing, degrees_apart, leading_number }
-import ./sites { hourly_site }
+import ./sites { hourly_site, river_site }
 
 // No two of this site's figures are alike, and its energy falls off faster on one side of the best
 // heading than on the other. The expected figures were worked out apart from the program.
@@ -71,8 +71,7 @@ fn level(drawing: Drawing, words: Str) -> F64 {
   line[0].y
 }
 
-test "read by its own axes, the curve gives each heading's share of the energy" {
-  drawing = drawn(hourly_site(lopsided, each(60.0, 240.0)))
+fn expect_curve(drawing: Drawing, share_at: fn(F64) -> F64) {
   (bottom, half, top) = (level(drawing, "0%"), level(drawing, "50%"), level(drawing, "100%"))
   expect top < half < bottom and half - top == bottom - half
 
@@ -90,9 +89,35 @@ test "read by its own axes, the curve gives each heading's share of the energy" 
   peak = drawing.one("circle", "turbine").position()
   expect peak.x == middle.position().x and curve.has(peak)
   for i, point in curve {
-    expect ((bottom - point.y) / (bottom - top)).is_near(plain_share(headings[i]), 0.002)
+    expect ((bottom - point.y) / (bottom - top)).is_near(share_at(headings[i]), 0.002)
     expect point.y >= peak.y
   }
+}
+
+test "read by its own axes, the curve gives each heading's share of the energy" {
+  expect_curve(drawn(hourly_site(lopsided, each(60.0, 240.0))), plain_share)
+}
+
+test "with a turbine, the curve gives each heading's yield as a share of the best" {
+  expect_curve(drawn(river_site(0.9)), heading => {
+    max(0.9 * (heading - 70.0).to_radians().cos().abs() - 0.5, 0.0) / 0.4
+  })
+}
+
+test "with a turbine, the heading comes with its yield and any warning, and not with the energy" {
+  (days, note) =
+    each((30, ""), (20, "Warning: the record is under 28 days, so this yield is rough. "))
+  prose = drawn(river_site(2.0, days)).prose()
+  expect prose.contains(
+    "010.0° / 190.0° On this axis, this turbine would yield 876.0 MWh in 2027. {note}0%"
+  )
+  expect not prose.contains("kWh") and not prose.contains("energy")
+}
+
+test "a turbine that yields nothing doesn't make the water still" {
+  drawing = drawn(river_site(0.4, days: 20))
+  expect drawing.prose().contains("None: this turbine would yield nothing in 2027. Warning: ")
+  expect not drawing.prose().contains("never moves") and drawing.all("polyline").is_empty()
 }
 
 test "each stream has its own bearing, count, share and peak" {

@@ -2,6 +2,8 @@
 import math { tau }
 import vectors { vec2 }
 import ../bearing { Bearing, Vector }
+import ../forecast { Plan }
+import ../power_curve
 import ../record { Record }
 import ../rhythms { Rhythm }
 import ../samples { half_hours, measure, reading }
@@ -22,6 +24,17 @@ pub fn hourly_site(flows: [(F64, F64)], flood: F64? = none) -> Survey {
 
   rough_flood = flood.map(degrees => Bearing.from_degrees(degrees))
   Survey(Record(readings), [], Settings { rough_flood, slack_speed: 0.25 })
+}
+
+// A river runs toward 070°, through a turbine that starts at 0.5 m/s and makes 100 kW from 1 to 3.
+pub fn river_site(speed: F64, days: Int = 30) -> Survey {
+  measured = Record(half_hours(0, days).map(minute => reading(minute, speed, 70.0)))
+  with_turbine(measured, [])
+}
+
+pub fn with_turbine(measured: Record, listed: [Rhythm]) -> Survey {
+  plan = Plan { curve: power_curve.parse("speed,kw\n0.5,0\n1,100\n3,100"), year: 2027 }
+  Survey(measured, listed, Settings { rough_flood: none, slack_speed: 0.25, plan })
 }
 
 // One rhythm's flow. Its least speed is negative if it turns anticlockwise.

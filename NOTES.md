@@ -6,6 +6,8 @@
 - Should a tie in yield go to the middle of the tied headings? In a river above the turbine's rated
   speed, a wide range of headings tie. The first clockwise from north wins, which is usually at the
   edge of that range, and well off the flow.
+- Should a faint ebb be drawn? The yield ticket's case 5 expects the chart to show the ebb, but its
+  fastest ebb is 0.248 m/s, which is slack. So it says "No ebb was measured", as without a turbine.
 
 ## Rules that must always hold
 1. Two rhythms too close to separate in my record are never both fitted. No rhythm is fitted if my

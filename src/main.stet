@@ -8,6 +8,7 @@ import ./chart/page
 import ./forecast { Plan }
 import ./power_curve
 import ./record { Convention, Speed }
+import ./report
 import ./rhythms
 import ./sheet
 import ./streams { AcrossTheTide }
@@ -24,7 +25,10 @@ data Options {
   directions: Convention = :toward,  // whether the file says where water goes or comes from
   turbine: cli.File?,  // predict the yield of this power curve: CSV with the columns speed and kw
   year: Year?,  // the calendar year to predict
-} where (turbine is none) == (year is none), "--turbine and --year each need the other"
+  report: Bool,  // print the year's figures instead of the chart, which -o still saves
+}
+  where (turbine is none) == (year is none), "--turbine and --year each need the other",
+    turbine is not none or not report, "--report needs --turbine"
 
 Options is cli.Cli {
   readings as "READINGS",
@@ -75,6 +79,12 @@ fn read_plan(options: Options) -> Plan? {
   Plan { curve, year: try options.year }
 }
 
+fn write(what: Str, text: Str, out: cli.File?) {
+  io.save_or_print(out?.path(), add => add(text)) catch e {
+    fail Failure.lost_output("couldn't write the {what}: {e}")
+  }
+}
+
 fn run(options: Options) {
   measured = record.parse(
     read_input(options.readings, options.out),
@@ -102,13 +112,14 @@ fn run(options: Options) {
     }
   }
 
-  chart = page.draw(site)
-  io.save_or_print(options.out?.path(), add => add(chart)) catch e {
-    fail Failure.lost_output("couldn't write the chart: {e}")
+  if options.out is not none or not options.report { write("chart", page.draw(site), options.out) }
+
+  if options.report and site.forecast is some(made) {
+    write("report", report.write(made, site.fit.dropped), none)
   }
 }
 
-fn report(exit_code: u8, message: Str) -> u8 {
+fn report_failure(exit_code: u8, message: Str) -> u8 {
   io.report(exit_code, "tidal: {system.unquoted_line(message)}")
 }
 
@@ -116,9 +127,9 @@ fn main() -> u8 {
   options = cli.read<Options>("tidal") catch e { return cli.report(e) }
   run(options) catch failure {
     return match failure {
-      :bad_data(message) => report(1, message)
-      :bad_arguments(message) => report(2, message)
-      :lost_output(message) => report(3, message)
+      :bad_data(message) => report_failure(1, message)
+      :bad_arguments(message) => report_failure(2, message)
+      :lost_output(message) => report_failure(3, message)
     }
   }
 

@@ -4,6 +4,7 @@ import vectors { vec2 }
 import ../bearing { Bearing, angle_text }
 import ../forecast { Forecast }
 import ../record { Record }
+import ../report { percent }
 import ../streams { Stream, misalignment }
 import ../survey { Survey }
 import ./svg { Point }
@@ -11,8 +12,6 @@ import ./svg { Point }
 const panel_width = 312.0
 const padding = 20.0
 const text_width = panel_width - 2.0 * padding
-
-fn percent(share: F64) -> Text { "{(100.0 * share).to_fixed(1)}%" }
 
 pub fn days(length: Duration) -> Text { (length.float_seconds() / 86_400.0).to_fixed(2) }
 

@@ -52,6 +52,9 @@ month = measure(30, 2)
 months = "25.8 23.1 24.9 23.7 24.3 23.8 25.6 26.4 25.1 26.3 24.7 24.9"
 expect_report(run(month), "057.8 298.6 34.1% 73.1% 570 99.8%", "K2, P1", months)
 expect_chart(["Turbine 057.8°", "298.6 MWh in 2027"], lacks=["059.1°", rough])
+bars = ElementTree.parse(saved).findall("{*}polygon[@class='solid turbine']")
+tops = [min(float(point.split(",")[1]) for point in bar.get("points").split()) for bar in bars]
+assert len(tops) == 12 and tops[7] < min(tops[:7] + tops[8:]), "August's bar is the tallest"
 
 # Three weeks that say where the water comes from, for a leap year.
 rows = [(time, speed, f"{(float(to) + 180) % 360:.1f}") for time, speed, to in measure(21, 2)]

@@ -10,8 +10,8 @@ import ../survey { Survey }
 import ./svg { Point }
 
 const panel_width = 312.0
-const padding = 20.0
-const text_width = panel_width - 2.0 * padding
+pub const padding = 20.0
+pub const text_width = panel_width - 2.0 * padding
 
 pub fn days(length: Duration) -> Text { (length.float_seconds() / 86_400.0).to_fixed(2) }
 
@@ -68,7 +68,7 @@ fn both_ends(best: Bearing, edit at: Point) -> Html {
   out
 }
 
-fn warning(made: Forecast, edit at: Point) -> Html {
+pub fn warning(made: Forecast, edit at: Point) -> Html {
   words = made.trust.warning() else return ""
   svg.paragraph("warning", edit at, text_width, "Warning: {words}.")
 }

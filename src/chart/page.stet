@@ -7,6 +7,7 @@ import ../survey { Survey }
 import ./cards
 import ./compass
 import ./findings
+import ./outlook
 import ./svg
 
 const title = "Tidal current ellipses"
@@ -28,6 +29,10 @@ pub fn draw(site: Survey) -> Text {
 
   var foot = vec2(40.0, 880.0)
   body.add(cards.draw(site, edit foot, F64(width) - 80.0))
+  if site.forecast is some(made) {
+    body.add(outlook.draw(made, site.fit.dropped, edit foot, F64(width) - 80.0))
+  }
+
   height = svg.pixels(foot.y + 24.0)
   page: Html = """
     <svg xmlns='http://www.w3.org/2000/svg' width='{width}' height='{height}' viewBox='0 0 {width} {height}'>

@@ -3,7 +3,7 @@ import ../rhythms { Rhythm }
 import ../samples { half_hours, measure }
 import ../survey { Settings }
 import ./reader { Drawing, Shape }
-import ./sites { velocity }
+import ./sites { velocity, with_turbine }
 
 // Ten rhythms are fitted, and their ten twins are dropped.
 fn crowded_page(degrees: F64) -> Drawing {
@@ -20,8 +20,7 @@ fn covers(panel: Shape, point: svg.Point) -> Bool {
   0.0 <= inside.x <= panel.number("width") and 0.0 <= inside.y <= panel.number("height")
 }
 
-test "every label is on the page, and no panel is painted over a label or another panel" {
-  page = crowded_page(each(0.0, 45.0, 90.0, 135.0))
+fn expect_all_in_view(page: Drawing) {
   sheet = page.one("svg", "")
   expect sheet.attributes["viewBox"]
     == "0 0 {sheet.attributes["width"]} {sheet.attributes["height"]}"
@@ -36,6 +35,17 @@ test "every label is on the page, and no panel is painted over a label or anothe
   expect painted.all(
     at => 0.0 < at.x < sheet.number("width") and 0.0 < at.y < sheet.number("height")
   )
+}
+
+test "every label is on the page, and no panel is painted over a label or another panel" {
+  expect_all_in_view(crowded_page(each(0.0, 45.0, 90.0, 135.0)))
+}
+
+test "a turbine's year is on the page too, clear of the rest, whether or not there are cards" {
+  measured = measure(half_hours(0, 20), hours => velocity(2.0 + 0.5 * (hours / 2.0).sin(), 45.0))
+  page = Drawing(draw(with_turbine(measured, [Rhythm { name: "R", period: each(12h, 8766h) }])))
+  expect page.prose().contains("This turbine in 2027")
+  expect_all_in_view(page)
 }
 
 test "each dropped rhythm has a line to itself, clear of the compass and the cards" {

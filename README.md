@@ -3,7 +3,7 @@
 Separates a current meter's readings into tidal rhythms by least squares, and draws each rhythm's
 ellipse over the cloud of readings. The SVG marks the flood and the ebb, how far they are from
 opposite, and the heading at which a fixed turbine captures the most energy. It names each rhythm
-that it had to drop, and says why.
+that it had to drop, and says why. Given a real turbine's power curve, it also predicts a year's yield.
 
 ## Running it
 
@@ -34,9 +34,56 @@ before it, even one that was itself dropped:
 | `--flood DEGREES` | Roughly where the flood goes. Otherwise it's assumed to be the eastward stream. |
 | `--slack SPEED` | Water is slack up to this speed, which is 0.25 m/s by default. |
 | `--directions from` | The file says where the water comes from. The chart and `--flood` still go by where it's going. |
+| `--turbine FILE`, `--year YEAR` | Predicts this power curve's yield in a year from 1900 to 2200. Each needs the other. |
+| `--report` | Prints the year's figures instead of the chart, which `-o` still saves. It needs `--turbine`. |
 
-It exits with 1 for a mistake in a file, 2 for a wrong argument or a file that can't be read, and 3
-if the chart can't be written.
+It exits with 1 for a mistake in a file or a yield that's refused, 2 for a wrong argument or a file
+that can't be read, and 3 if the chart or the report can't be written.
+
+## A year's yield
+
+A power curve is CSV too. It needs at least two rows, speeds that strictly rise within 0 to 50 m/s,
+and powers from 0 to 100,000 kW that aren't all zero. This is examples/turbine.csv:
+
+    speed,kw
+    0.7,4
+    1,12
+    1.5,42
+    2,100
+    4,100
+
+With the made-up month from above,
+
+    tmp/main tmp/readings.csv examples/periods.csv --flood 60 \
+      --turbine examples/turbine.csv --year 2027 --report -o tmp/chart.svg
+
+prints this, and then the other eleven months:
+
+    heading: 057.9
+    yield: 298.0 MWh
+    capacity factor: 34.0%
+    generating: 73.1%
+    longest lull: 580 minutes
+    fit explains: 99.7%
+    dropped: K2, P1
+    2027-01: 25.8 MWh
+
+**The yield leaves out losses, weather, dropped rhythms and the moon's 18.6-year cycle.**
+
+The current is predicted from the steady flow and the fitted rhythms every ten minutes of that UTC
+year, and each prediction stands for the next ten minutes. The turbine works both ways. Its power is
+the curve's at the speed along its axis, with straight lines between rows, and zero below the first.
+It shuts down while the water's whole speed is above the last row's. `--slack` plays no part.
+
+The heading is the one with the greatest yield, or `none` if none yields anything. The capacity factor
+is the mean power over the curve's greatest. Generating is the share of the year with any power, and
+a lull is an unbroken time with none. On the chart, the turbine's line and the heading's panel go by
+the yield, and a panel at the foot has the report's figures and a bar for each month.
+
+The share that the fit explains is 1 less the sum of its squared errors over the sum of the readings'
+squared speeds, both weighted as below. A yield is refused if the record is under 15 days long, or
+if the fit explains under 80%. Under 28 days, it comes with a warning. As for choosing rhythms, the
+gap to a few stray readings doesn't count toward that length.
 
 ## How readings are weighted
 
@@ -51,8 +98,8 @@ aren't weighted. The energy goes by the same times, without the doubling.
 
 ## What's proved
 
-These hold of the figures that the chart is drawn from. The proofs begin once the files' rows have
-been parsed, and stop before anything is drawn. They don't rule out a panic.
+These hold of the figures that the chart and the report are made from. The proofs begin once the
+files' rows have been parsed, and stop before anything is drawn or printed. They don't rule out a panic.
 
 - Any two fitted rhythms drift at least a whole cycle apart over the record (the Rayleigh criterion),
   and each completes a cycle in it. That's so even without the gaps that have too few readings
@@ -72,17 +119,25 @@ been parsed, and stop before anything is drawn. They don't rule out a panic.
   Without that option, it's eastward or due north.
 - The angle from opposite is exactly what the flood's and the ebb's bearings make it. Finding those
   bearings is only tested.
-- No heading, to a tenth of a degree, has a higher computed energy than the one that's chosen, and
-  one is chosen unless there's no energy. It's given by its end on the flood's side, and a tie goes
-  to the first axis clockwise from north. Computing the energies is only tested.
+- Without `--turbine`, no heading, to a tenth of a degree, has a higher computed energy than the one
+  that's chosen, and one is chosen unless there's no energy. It's given by its end on the flood's
+  side, and a tie goes to the first axis clockwise from north. Computing the energies is only tested.
+- With `--turbine`, all that holds of the computed yield instead, and the yield that's given is the
+  chosen heading's. Predicting the current and reading the curve are only tested.
+- Each of the year's ten-minute steps counts in exactly one month, which has 144 for each of its
+  days, at a power from zero to the curve's greatest. Each step's time is only tested, in every year.
+- There's a yield only if the record is 15 days long, without the gaps that don't count, and the
+  fit's computed share is at least 80%. It's refused for no other reason, and is marked as rough just
+  when that length is under 28 days. Computing the share is only tested.
 
-It's also proved that a file is saved only after the system has said that it's neither input. That
+It's also proved that a file is saved only after the system has said that it's not an input. That
 doesn't cover an input that's moved there in between.
 
 ## What's checked as it runs
 
-Every speed is from 0 to 50 m/s, every period is positive, and no heading's energy is negative or NaN.
-The limits in package.stet let the program write no file but the one that `-o` names.
+Every speed that's read is from 0 to 50 m/s, every period is positive, and no heading's energy or yield
+is negative or NaN. A year has one power for each of its steps, and none is NaN. The limits in
+package.stet let the program write no file but the one that `-o` names.
 
 ## What's only tested
 
@@ -96,8 +151,10 @@ The limits in package.stet let the program write no file but the one that `-o` n
 - The energy at each heading, and the tide's axis, against plain sums over the readings. The energy
   on the chart is right for the days that it's said to be for, and a steady flow is one stream.
 - Each stream's bearing, on worked examples and against a plain weighted sum.
+- The year's and each month's yield, against a plain model, and the report's other figures and the
+  share that the fit explains, on worked examples.
 - Reading the files, including that every row becomes one reading.
 - The drawing. Tests read the SVG back by its own scales: each reading's dot, each ellipse and the way
-  that it turns, the arrows, the shaded angle, the turbine's axis, the energy curve and the printed
-  figures. Every rhythm is named, and labels are anchored on the page. No test renders it, so how
-  wide the text comes out in a viewer's font isn't checked.
+  that it turns, the arrows, the shaded angle, the turbine's axis, the curve of energy or yield,
+  the months' bars and the printed figures. Every rhythm is named, and labels are anchored on the
+  page. No test renders it, so how wide the text comes out in a viewer's font isn't checked.

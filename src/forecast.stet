@@ -67,6 +67,13 @@ pub fn Forecast.new(plan: Plan, measured: Record, found: Fit, floodward: Bearing
   claim succeeds == trust.is_enough(measured, found)
   claim if succeeds { result.is_best(floodward) and result.keeps_to(plan) }
 
+  // The yields that the best is compared with are each worked out in full.
+  claim if succeeds {
+    every other: Bearing {
+      result.yields.at(other) == plan.run(plan.predict(measured, found), eastward(other)).total()
+    }
+  }
+
   trusted = Trust(measured, found)
   flows = plan.predict(measured, found)
 

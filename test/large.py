@@ -39,3 +39,15 @@ for point in chart.find("*[@class='ellipse rhythm0']").get("points").split():
     north = (float(rim.get("cy")) - y) * per_pixel + 0.08
     ahead, right = east * sine + north * cosine, east * cosine - north * sine
     assert abs(math.hypot(ahead / 1.75, right / 0.34) - 1) < 0.005, point
+
+
+def report(rows):
+    Path("turbine.csv").write_text("speed,kw\n" + "".join(f"{v},{kw}\n" for v, kw in rows))
+    command = [os.environ["PROGRAM"], "readings.csv", examples / "periods.csv", "--report"]
+    return subprocess.check_output(command + ["--turbine", "turbine.csv", "--year", "2200"])
+
+
+# The largest turbine yields the same whether its straight curve has two rows or 100,001.
+plain = report([(0, 0), (50, 100_000)])
+assert b"generating: 100.0%" in plain, plain
+assert report((kw / 2000, kw) for kw in range(100_001)) == plain

@@ -1,17 +1,16 @@
 # Notes
 
 ## Open questions about the spec
-- Should a yield also need enough readings? Two like readings 28 days apart are long enough, and a
-  steady flow explains 100% of them. They get a yield with no warning, though every tide is dropped.
-- Should a tie in yield go to the middle of the tied headings? In a river above the turbine's rated
-  speed, a wide range of headings tie. The first clockwise from north wins, which is usually at the
-  edge of that range, and well off the flow.
-- Should a faint ebb be drawn? The yield ticket's case 5 expects the chart to show the ebb, but its
-  fastest ebb is 0.248 m/s, which is slack. So it says "No ebb was measured", as without a turbine.
+- What if two kept rhythms are too close to each other, as M2 and N2 are in three weeks? The ticket
+  doesn't say. They can't both be fitted (rule 1) and neither can be dropped (rule 10), so the run
+  exits with 1 and names both.
+- Should readings in bursts get a yield? Three readings a minute apart, twice a day, have a median
+  step of a minute. So they pass the 4-hour rule, though the bursts are 12 hours apart.
 
 ## Rules that must always hold
 1. Two rhythms too close to separate in my record are never both fitted. No rhythm is fitted if my
-   record can't separate it from one that I listed before it, even one that was dropped.
+   record can't separate it from one that I listed before it, even one that was dropped. Kept
+   rhythms count as listed before all the others.
 2. Every rhythm that I list is either fitted or named on the chart as dropped, with a true reason.
 3. Each reading appears in exactly one of flood, ebb or slack.
 4. Bearings always show where the water is going.
@@ -23,6 +22,8 @@
 8. Every ten minutes of the year counts in exactly one month, at a power from zero to my curve's
    greatest.
 9. I never get a yield from a record that's too short or a fit that explains too little.
+10. Every chart and report that I get has all my kept rhythms fitted.
+11. I never get a yield from readings that are usually over 4 hours apart.
 
 ## Other rules
 - Columns are found by name in any order or case, and other columns are ignored.
@@ -35,12 +36,16 @@
 - Directions are rounded to a tenth of a degree as they're read, and 360 is north. Nothing corrects
   a magnetic bearing to a true one.
 - A steady flow is always fitted with the rhythms, and the ellipses are centred on it.
-- Of two close rhythms, the one that's later in the list is dropped.
+- In deciding what's dropped and why, the list is the kept rhythms and then the others, each in the
+  file's order. The order of the `--keep` options plays no part.
+- Of two close rhythms, the one that's later in that list is dropped.
 - A rhythm is also dropped if its period is longer than the record, or at most twice the median
   time between readings.
 - It's dropped too if, at the times of the readings, fitting it would make any part of the fit more
   than ten times as sensitive to noise (in variance) as an even record would. For this, each reading
   counts as if it were repeated in proportion to its weight.
+- Of an even number of steps, the median is the shorter of the middle two. So it's over 4 hours just
+  when more than half of the steps are.
 - A gap is a step between readings that's longer than both an hour and the median step. In the time
   that readings cover, it counts as the longer of those two.
 - For choosing rhythms, a record runs from its first reading to its last, less each gap that's over
@@ -48,7 +53,8 @@
 - The reason given is the first that holds of too slow, too fast, too close and too patchy. For too
   close, the chart names the first such rhythm that's fitted, or else the first that's dropped.
 - A rhythm that's too slow or too close only without the gaps that don't count is called too patchy.
-- If all the rhythms are dropped, the rest is still drawn.
+- If all the rhythms are dropped, and none is kept, the rest is still drawn.
+- If several kept rhythms can't be fitted, the message names each, with the reason in the chart's words.
 - The tide's axis is the line along which the velocity varies most. `--flood` only chooses one of
   its ends, and is refused if it's more than 80° from both. Still water has no axis, and takes any.
 - If the velocity varies by under a tenth of the steady flow (as a root mean square), the steady
@@ -58,7 +64,7 @@
   due north and south), and the chart says that this was assumed. So of streams toward 355° and 190°,
   it's the first.
 - A stream's bearing is that of the weighted sum of its readings' velocities. An empty stream has
-  none, and the chart says so.
+  none, and the chart says so. An ebb that's never faster than slack is empty.
 - Without `--turbine`, the turbine works both ways along a fixed axis, and its power goes with the
   cube of the flow along that axis. It has no cut-in speed, rated power or losses.
 - Energy comes from all the readings, including slack ones, and not from the fit. Seawater weighs
@@ -70,8 +76,11 @@
 - The chart is never saved over an input, including the power curve.
 - A predicted speed is rounded to nine decimal places before it meets the curve, so a steady flow at
   just a row's speed gets that row's power.
-- A mistake in a file, or a `--flood` across the tide, is reported before a yield is refused.
-- A refusal never rounds its figure up to the one that's needed: 79.99% is given as 79.9%.
+- Only the first of these is reported: a mistake in a file, a `--keep` that isn't listed, a `--flood`
+  across the tide, kept rhythms that can't be fitted, and a refused yield.
+- A yield is refused for the first that holds of under 15 days, over 4 hours and under 80%.
+- A refusal never rounds its figure to the one that's needed: 79.99% is given as 79.9%, and 4 hours
+  and a second as 4.01 hours.
 - A lull isn't broken by the end of a month, and those at the year's two ends aren't joined.
 - With `--report` and `-o`, the chart is saved first, and there's no report if it can't be.
 - In the report, control characters in a rhythm's name are replaced, so that it can't add a line.

@@ -80,10 +80,14 @@ is the mean power over the curve's greatest. Generating is the share of the year
 a lull is an unbroken time with none. On the chart, the turbine's line and the heading's panel go by
 the yield, and a panel at the foot has the report's figures and a bar for each month.
 
+Of headings that tie, the first clockwise from north wins. So in a flow that's always above the
+turbine's rated speed, where many headings give full power, the heading may be well off the flow.
+
 The share that the fit explains is 1 less the sum of its squared errors over the sum of the readings'
-squared speeds, both weighted as below. A yield is refused if the record is under 15 days long, or
-if the fit explains under 80%. Under 28 days, it comes with a warning. As for choosing rhythms, the
-gap to a few stray readings doesn't count toward that length.
+squared speeds, both weighted as below. A yield is refused if the record is under 15 days long, if
+the median time between readings is over 4 hours, or if the fit explains under 80%. Under 28 days, it
+comes with a warning. As for choosing rhythms, the gap to a few stray readings doesn't count toward
+that length.
 
 ## How readings are weighted
 

@@ -5,14 +5,20 @@ import ./record { Record }
 const day = 24h
 const least_days = 15
 const ample_days = 28
+const most_hours_apart = 4
 const least_explained = 0.8
 
 pub type Trust { pub readonly explained: F64, pub readonly is_rough: Bool }
 
-pub type Refusal = too_short(length: Duration, has_strays: Bool) | poor_fit(explained: F64)
+pub type Refusal =
+  | too_short(length: Duration, has_strays: Bool)
+  | too_sparse(step: Duration)
+  | poor_fit(explained: F64)
 
 pub spec fn is_enough(measured: Record, found: Fit) -> Bool {
-  measured.length_without_strays() >= 360h and found.share_explained(measured) >= 0.8
+  measured.length_without_strays() >= 360h
+    and measured.usual_step() <= 4h
+    and found.share_explained(measured) >= 0.8
 }
 
 pub fn Trust.new(measured: Record, found: Fit) -> Trust {
@@ -21,6 +27,9 @@ pub fn Trust.new(measured: Record, found: Fit) -> Trust {
 
   length = measured.length_without_strays()
   if length < day * least_days { fail Refusal.too_short(length, length < measured.length()) }
+
+  step = measured.usual_step()
+  if step > 1h * most_hours_apart { fail Refusal.too_sparse(step) }
 
   explained = found.share_explained(measured)
   if not (explained >= least_explained) { fail Refusal.poor_fit(explained) }  // NaN is refused too.
@@ -36,13 +45,18 @@ pub fn Trust.warning(self) -> Text? {
   }
 }
 
-// Each figure is kept from rounding up to the one that's needed, which would make no sense.
+// Each figure is kept from rounding to the one that's needed, which would make no sense.
 pub fn Refusal.message(self) -> Text {
   match self {
     :too_short(length, has_strays) => {
       days = min(length.float_seconds() / day.float_seconds(), F64(least_days) - 0.01).to_fixed(2)
       strays = if has_strays { " without the gaps to its stray readings" } else { "" }
       "the record is {days} days long{strays}, and a yield needs {least_days} days"
+    }
+    :too_sparse(step) => {
+      hours = max(step.float_seconds() / 3600.0, F64(most_hours_apart) + 0.01).to_fixed(2)
+      "the median time between readings is {hours} hours, "
+        + "and a yield needs {most_hours_apart} hours or less"
     }
     :poor_fit(explained) => {
       needed = 100.0 * least_explained

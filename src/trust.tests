@@ -29,6 +29,30 @@ test "an outage counts toward the length, but the gap to a stray reading doesn't
       + "and a yield needs 15 days"
 }
 
+fn too_sparse(hours: Str) -> Text {
+  "the median time between readings is {hours} hours, and a yield needs 4 hours or less"
+}
+
+test "readings are refused if they're over 4 hours apart" {
+  (step, expected) = each((240, "trusted"), (241, too_sparse("4.02")), (720, too_sparse("12.00")))
+  expect verdict(List.filled_by(200, i => i * step)) == expected
+  expect verdict([0, 28 * 1440]) == too_sparse("672.00")
+  expect Refusal.too_sparse(4h + 1us).message() == too_sparse("4.01")
+}
+
+test "readings are too sparse only if more than half of the steps are over 4 hours" {
+  // The steps are 12 hours and 1 hour by turns.
+  minutes = List.filled_by(122, i => i / 2 * 780 + i % 2 * 720)
+  expect verdict(minutes) == too_sparse("12.00")
+  expect verdict(minutes[..121]) == "trusted"
+}
+
+test "sparse readings are refused after a short record, and before a poor fit" {
+  expect verdict(List.filled_by(60, i => i * 270), 1.0).ends_with("15 days")
+  expect verdict(List.filled_by(200, i => i * 270), 1.0) == too_sparse("4.50")
+  expect verdict(List.filled_by(200, i => i * 210), 1.0).ends_with("80%")
+}
+
 test "a fit is refused under 80%, before rounding" {
   (swing, expected) = each(
     (0.4999, "trusted"),

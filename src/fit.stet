@@ -38,28 +38,39 @@ pub spec fn Fit.has_true_reasons(self, measured: Record, listed: [Rhythm]) -> Bo
   }
 }
 
-pub fn Fit.new(measured: Record, listed: [Rhythm]) -> Fit {
+// The rhythms named in `keep` count as listed first, but may still be dropped.
+pub fn Fit.new(measured: Record, listed: [Rhythm], keep: [Text] = []) -> Fit {
   // Two rhythms too close to separate in this record are never both fitted.
   claim rhythms.are_separate(result.fitted.map(one => one.rhythm), measured.length())
   claim result.is_supported_by(measured)
-  claim result.borrows_from_no_earlier(measured, listed)
+  claim result.borrows_from_no_earlier(measured, rhythms.ranked(listed, keep))
   claim result.accounts_for(listed)
-  claim result.has_true_reasons(measured, listed)
+  claim result.has_true_reasons(measured, rhythms.ranked(listed, keep))
 
-  equations = Equations(measured, listed)
+  ranked = rhythms.ranked(listed, keep)
+  equations = Equations(measured, ranked)
   sampling = Sampling {
     length: measured.length(),
     length_without_strays: measured.length_without_strays(),
     step: measured.usual_step(),
   }
 
-  choice = rhythms.choose(listed, sampling, trial => equations.solve(trial) is not none)
+  choice = rhythms.choose(ranked, sampling, trial => equations.solve(trial) is not none)
   solution = equations.solve(choice.kept) else panic("what was kept has been solved before")
   fitted = List.filled_by(choice.kept.size, k => {
     Fitted { rhythm: choice.kept[k], ellipse: solution.ellipses[k] }
   })
 
-  Fit { steady: solution.steady, fitted, dropped: choice.dropped }
+  // The file's order comes back only now, since rounding could make a solve in another order fail.
+  Fit {
+    steady: solution.steady,
+    fitted: fitted.sorted_by(one => place_in(listed, one.rhythm)),
+    dropped: choice.dropped.sorted_by(drop => place_in(listed, drop.rhythm)),
+  }
+}
+
+fn place_in(listed: [Rhythm], rhythm: Rhythm) -> Int {
+  listed.find(rhythm) else panic("only a listed rhythm is fitted or dropped")
 }
 
 // Predicts the velocity this long after the record's start, or before it if `elapsed` is negative.

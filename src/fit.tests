@@ -32,6 +32,50 @@ test "a week is too short for both M2 and S2" {
   expect found.dropped == [Dropped { rhythm: s2, reason: :too_close(m2) }]
 }
 
+test "a kept rhythm is fitted in place of a close one that's listed before it" {
+  found = Fit(measure(half_hours(0, 7), tide), [s2, m2], ["M2"])
+  expect found.fitted.map(one => one.rhythm) == [m2]
+  expect found.dropped == [Dropped { rhythm: s2, reason: :too_close(m2) }]
+}
+
+test "a kept rhythm is fitted in place of one that the gaps confuse it with" {
+  measured = measure(half_hours(0, 2) + half_hours(15, 17), tide)
+  expect Fit(measured, [m2, s2], ["S2"]).dropped == [Dropped { rhythm: m2, reason: :hidden }]
+}
+
+test "of two kept rhythms that are too close, the later in the file is dropped" {
+  keep: List<Text> = each(["M2", "S2"], ["S2", "M2", "S2"])
+  found = Fit(measure(half_hours(0, 7), tide), [m2, s2], keep)
+  expect found.dropped == [Dropped { rhythm: s2, reason: :too_close(m2) }]
+}
+
+type Hours = Int where 1 <= it <= 100
+
+test "keeping rhythms is like moving them to the top of the file, but for the order shown" (
+  drawn: List<(Hours, Bool)>,
+  second_visit: u8,
+) {
+  listed = List.filled_by(drawn.size, i => Rhythm { name: "R{i}", period: 1h * drawn[i].0 })
+  var keep = List<Text>(), moved = List<Rhythm>()
+  for i, rhythm in listed {
+    if drawn[i].1 {
+      moved.insert(keep.size, rhythm)
+      keep.insert(0, rhythm.name)
+    } else {
+      moved.push(rhythm)
+    }
+  }
+
+  day = 2 + Int(second_visit) % 12
+  measured = measure(half_hours(0, 2) + half_hours(day, day + 2), tide)
+  plain = Fit(measured, moved)
+  expect Fit(measured, listed, keep) == Fit {
+    steady: plain.steady,
+    fitted: listed.flat_map(rhythm => plain.fitted.filter(one => one.rhythm == rhythm)),
+    dropped: listed.flat_map(rhythm => plain.dropped.filter(drop => drop.rhythm == rhythm)),
+  }
+}
+
 test "a stray reading, or a second visit at the next spring tide, doesn't make a record long" {
   later = if each(true, false) { half_hours(15, 17) } else { [40 * 1440] }
   found = Fit(measure(half_hours(0, 2) + later, tide), [m2, s2])

@@ -26,6 +26,11 @@ pub fn parse(text: Str) -> List<Rhythm> {
   listed
 }
 
+// The order in which rhythms are chosen: those named in `keep`, and then the rest, each as listed.
+pub fn ranked(listed: [Rhythm], keep: [Text]) -> List<Rhythm> {
+  listed.filter(one => keep.has(one.name)) + listed.filter(one => not keep.has(one.name))
+}
+
 // The Rayleigh criterion: over the record, the faster rhythm gains a whole cycle on the slower.
 // This is length / fast >= length / slow + 1, multiplied out so that nothing is rounded.
 pub spec fn gains_a_cycle(a: Period, b: Period, length: Duration) -> Bool {

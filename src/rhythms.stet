@@ -157,3 +157,21 @@ pub spec fn gave_way_to_earlier(drop: Dropped, listed: [Rhythm]) -> Bool {
   :too_close(rival) = drop.reason else return true
   any at in 0..listed.size { listed[at] == drop.rhythm and listed[..at].has(rival) }
 }
+
+pub fn name_and_period(rhythm: Rhythm) -> Text {
+  "{rhythm.name} ({(rhythm.period.float_seconds() / 3600.0).to_fixed(2)} h)"
+}
+
+pub fn explain(drop: Dropped) -> Text {
+  match drop.reason {
+    :too_slow => "the record is shorter than one cycle, so it looks like the steady flow"
+    :too_fast => "the readings are too far apart to follow it"
+    :hidden => "the readings are too few or too patchy to tell it from the rest of the fit"
+    :too_close(rival) => {
+      days = days_to_separate(drop.rhythm.period, rival.period)
+        else return "it has the same period as {rival.name}"
+      enough_days = ((days * 10.0).ceil() / 10.0).to_fixed(1)
+      "too close to {name_and_period(rival)}. Separating them takes a record of {enough_days} days"
+    }
+  }
+}

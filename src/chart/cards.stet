@@ -3,7 +3,7 @@ import markup
 import vectors { vec2 }
 import ../bearing { Bearing }
 import ../fit { Fitted }
-import ../rhythms { Dropped, Rhythm, days_to_separate }
+import ../rhythms { explain, name_and_period }
 import ../survey { Survey }
 import ./compass
 import ./svg { Point }
@@ -14,10 +14,6 @@ const card_height = 136.0
 
 // Anything slower is printed as 0.000 m/s, and its direction is only rounding error.
 const least_speed = 0.0005
-
-fn name_and_period(rhythm: Rhythm) -> Text {
-  "{rhythm.name} ({(rhythm.period.float_seconds() / 3600.0).to_fixed(2)} h)"
-}
 
 fn card(one: Fitted, colour: Str, floodward: Bearing, corner: Point, width: F64) -> Html {
   shape = one.ellipse
@@ -53,20 +49,6 @@ fn card(one: Fitted, colour: Str, floodward: Bearing, corner: Point, width: F64)
   }
 
   out
-}
-
-fn explain(drop: Dropped) -> Text {
-  match drop.reason {
-    :too_slow => "the record is shorter than one cycle, so it looks like the steady flow"
-    :too_fast => "the readings are too far apart to follow it"
-    :hidden => "the readings are too few or too patchy to tell it from the rest of the fit"
-    :too_close(rival) => {
-      days = days_to_separate(drop.rhythm.period, rival.period)
-        else return "it has the same period as {rival.name}"
-      enough_days = ((days * 10.0).ceil() / 10.0).to_fixed(1)
-      "too close to {name_and_period(rival)}. Separating them takes a record of {enough_days} days"
-    }
-  }
 }
 
 fn describe_steady_flow(site: Survey) -> Text {

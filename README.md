@@ -21,8 +21,8 @@ degrees clockwise from north. A time may lack its seconds, and one with no offse
     2026-03-01 00:10,1.95,63
     2026-03-01T01:20+01:00,2.04,64
 
-List the most important periods first. A rhythm is dropped if it's too close to any that's listed
-before it, even one that was itself dropped:
+List the most important periods first, or name them with `--keep`. A rhythm is dropped if it's too
+close to any that's listed before it, even one that was itself dropped:
 
     name,hours
     M2,12.4206012
@@ -31,14 +31,27 @@ before it, even one that was itself dropped:
 | Option | Meaning |
 |-|-|
 | `-o FILE` | Saves the chart instead of printing it. |
+| `--keep NAME` | Fits this rhythm wherever it stands in the list. It may be given several times. |
 | `--flood DEGREES` | Roughly where the flood goes. Otherwise it's assumed to be the eastward stream. |
 | `--slack SPEED` | Water is slack up to this speed, which is 0.25 m/s by default. |
 | `--directions from` | The file says where the water comes from. The chart and `--flood` still go by where it's going. |
 | `--turbine FILE`, `--year YEAR` | Predicts this power curve's yield in a year from 1900 to 2200. Each needs the other. |
 | `--report` | Prints the year's figures instead of the chart, which `-o` still saves. It needs `--turbine`. |
 
-It exits with 1 for a mistake in a file or a yield that's refused, 2 for a wrong argument or a file
-that can't be read, and 3 if the chart or the report can't be written.
+It exits with 1 for a mistake in a file, a rhythm that can't be kept or a yield that's refused, 2 for
+a wrong argument or a file that can't be read, and 3 if the chart or the report can't be written.
+
+## Keeping a rhythm
+
+Three weeks can't separate N2 from M2, so a table that runs longest first fits N2 and loses the main
+tide. This fits M2, and drops N2 in its place:
+
+    tmp/main readings.csv table.csv --keep M2 --keep K1 -o chart.svg
+
+In deciding what's dropped and why, kept rhythms count as listed before all the others. The cards
+and the dropped rhythms still come in the file's order. A name must match a listed one exactly, case
+included. If a kept rhythm is too slow, too fast or too patchy for the record, or too close to
+another that's kept, there's no chart or report, and the message says why.
 
 ## A year's yield
 

@@ -12,7 +12,7 @@ import ./report
 import ./rhythms
 import ./sheet
 import ./streams { AcrossTheTide }
-import ./survey { Settings, Survey }
+import ./survey { CannotKeep, NotListed, Settings, Survey }
 import ./trust { Refusal }
 
 // Draws a current meter's tidal ellipses, and the best heading for a fixed turbine, as SVG.
@@ -20,6 +20,7 @@ data Options {
   readings: cli.File,  // CSV with the columns time, speed (m/s) and direction (degrees)
   periods: cli.File,  // CSV with the columns name and hours, most important first
   out: cli.File?,  // save the chart here instead of printing it
+  keep: List<Text>,  // fit this rhythm wherever it stands in the list, or else stop
   flood: Bearing?,  // roughly where the flood goes (otherwise it's the eastward stream)
   slack: Speed = 0.25,  // water is slack up to this many m/s
   directions: Convention = :toward,  // whether the file says where water goes or comes from
@@ -34,6 +35,7 @@ Options is cli.Cli {
   readings as "READINGS",
   periods as "PERIODS",
   out as "-o --out FILE",
+  keep as "--keep NAME",
   flood as "--flood DEGREES",
   slack as "--slack SPEED",
   directions as "--directions",
@@ -101,12 +103,19 @@ fn run(options: Options) {
     rough_flood: options.flood,
     slack_speed: options.slack,
     plan: read_plan(options),
+    keep: options.keep,
   }
 
   site = Survey(measured, listed, settings) catch failure {
     match failure {
+      NotListed(e) => fail Failure.bad_arguments(
+        "--keep names \"{e.name}\", which isn't listed in {options.periods.text()}"
+      )
       AcrossTheTide(e) => fail Failure.bad_arguments(
         "--flood points across the tide, which runs toward {e.axis} and {e.axis.opposite()}"
+      )
+      CannotKeep(e) => fail Failure.bad_data(
+        e.lost.map(drop => "can't keep {drop.rhythm.name}: {rhythms.explain(drop)}").join("; ")
       )
       Refusal(refusal) => fail Failure.bad_data(refusal.message())
     }

@@ -3,12 +3,20 @@ import ./bearing { Bearing }
 import ./fit { Fit }
 import ./forecast { Forecast, Plan }
 import ./record { Record, Speed }
-import ./rhythms { Rhythm }
+import ./rhythms { Dropped, Rhythm }
 import ./streams { Streams, flood_side }
 import ./trust
 import ./turbine { Energy }
 
-pub data Settings { rough_flood: Bearing?, slack_speed: Speed, plan: Plan? = none }
+pub data Settings {
+  rough_flood: Bearing?,
+  slack_speed: Speed,
+  plan: Plan? = none,
+  keep: List<Text> = [],  // The names of the rhythms that have to be fitted.
+}
+
+pub data NotListed { name: Text }
+pub data CannotKeep { lost: List<Dropped> }
 
 // Other modules can't make or change one, so the claims of `Survey.new` hold of every chart.
 pub type Survey {
@@ -29,9 +37,16 @@ pub fn Survey.new(take measured: Record, listed: [Rhythm], settings: Settings) -
   }
 
   claim if succeeds { result.fit.is_supported_by(old measured) }
-  claim if succeeds { result.fit.borrows_from_no_earlier(old measured, listed) }
+  spec ranked = rhythms.ranked(listed, settings.keep)
+  claim if succeeds { result.fit.borrows_from_no_earlier(old measured, ranked) }
   claim if succeeds { result.fit.accounts_for(listed) }
-  claim if succeeds { result.fit.has_true_reasons(old measured, listed) }
+  claim if succeeds { result.fit.has_true_reasons(old measured, ranked) }
+  claim if succeeds {
+    every name in settings.keep {
+      any one in result.fit.fitted { one.rhythm.name == name }
+    }
+  }
+
   claim if succeeds {
     is_permutation(
       result.streams.flood + result.streams.ebb + result.streams.slack,
@@ -55,6 +70,11 @@ pub fn Survey.new(take measured: Record, listed: [Rhythm], settings: Settings) -
       and trust.is_enough(old measured, result.fit)
   }
 
+  // There's no yield if most of the readings are over 4 hours apart.
+  claim if succeeds and result.forecast is not none {
+    2 * (old measured).steps().count(step => step > 4h) <= (old measured).steps().size
+  }
+
   claim if succeeds and result.heading is some(best) { best.angle_to(result.floodward) <= 900 }
   claim if succeeds {
     result.streams.are_split_by(result.floodward, settings.slack_speed)
@@ -68,9 +88,13 @@ pub fn Survey.new(take measured: Record, listed: [Rhythm], settings: Settings) -
 
   // A rough bearing only chooses an end of the tide's axis, and is refused only if it can't.
   spec axis = streams.principal_axis(old measured)
-  spec is_untrusted =
-    settings.plan is not none and not trust.is_enough(old measured, Fit(old measured, listed))
-  claim fails == (streams.is_across(settings.rough_flood, axis) or is_untrusted)
+  spec fitting = Fit(old measured, listed, settings.keep)
+  spec is_untrusted = settings.plan is not none and not trust.is_enough(old measured, fitting)
+  spec cannot_keep = any name in settings.keep {
+    not listed.any(one => one.name == name) or fitting.dropped.any(drop => drop.rhythm.name == name)
+  }
+
+  claim fails == (streams.is_across(settings.rough_flood, axis) or cannot_keep or is_untrusted)
   claim if succeeds and axis is some(end) { result.floodward.tenths % 1800 == end.tenths }
 
   // The chart describes the record and the settings that its figures came from.
@@ -78,9 +102,16 @@ pub fn Survey.new(take measured: Record, listed: [Rhythm], settings: Settings) -
     identical(result.measured, old measured) and identical(result.settings, settings)
   }
 
+  for name in settings.keep {
+    if not listed.any(one => one.name == name) { fail NotListed { name } }
+  }
+
   floodward = flood_side(measured, settings.rough_flood)
   energy = Energy(measured)
-  found = Fit(measured, listed)
+  found = Fit(measured, listed, settings.keep)
+  lost = found.dropped.filter(drop => settings.keep.has(drop.rhythm.name))
+  if not lost.is_empty() { fail CannotKeep { lost } }
+
   predicted = settings.plan.map(plan => Forecast(plan, measured, found, floodward))
   Survey {
     settings,

@@ -122,7 +122,11 @@ files' rows have been parsed, and stop before anything is drawn or printed. They
   and each completes a cycle in it. That's so even without the gaps that have too few readings
   beyond them: a lone reading bridges no gap, and each further one at most five hours (or five median
   steps, if that's longer). Just which other gaps count is only tested.
-- A fitted rhythm drifts that far from every rhythm that's listed before it, fitted or not.
+- Every rhythm that `--keep` names is fitted, or else the run is refused. It's refused for that only
+  if the name isn't listed, or the rhythm is dropped even though the kept ones count as listed first.
+  They do here and below, so a kept rhythm is never dropped as too close to one that isn't kept. That
+  the kept ones, and the others, each stay in the file's order is only tested.
+- A fitted rhythm drifts a whole cycle from every rhythm that's listed before it, fitted or not.
 - A fitted rhythm's period is more than twice the median time between readings.
 - Every listed rhythm is either fitted or dropped. One that's dropped as too slow or too fast really
   is, and one that's dropped as too close really is too close to the one named, which is listed
@@ -143,9 +147,10 @@ files' rows have been parsed, and stop before anything is drawn or printed. They
   chosen heading's. Predicting the current and reading the curve are only tested.
 - Each of the year's ten-minute steps counts in exactly one month, which has 144 for each of its
   days, at a power from zero to the curve's greatest. Each step's time is only tested, in every year.
-- There's a yield only if the record is 15 days long, without the gaps that don't count, and the
-  fit's computed share is at least 80%. It's refused for no other reason, and is marked as rough just
-  when that length is under 28 days. Computing the share is only tested.
+- There's a yield only if the record is 15 days long, without the gaps that don't count, at least half
+  of the times between readings are 4 hours or less, and the fit's computed share is at least 80%.
+  It's refused for no other reason, and is marked as rough just when that length is under 28 days.
+  Computing the share is only tested.
 
 It's also proved that a file is saved only after the system has said that it's not an input. That
 doesn't cover an input that's moved there in between.
@@ -164,6 +169,8 @@ package.stet let the program write no file but the one that `-o` names.
 - Dropping a rhythm that gaps in the record hide, just either side of the limit on noise, and that an
   even record hides none that it samples three times a cycle.
 - Which reason a dropped rhythm is given, and which rhythm it names, if there are several.
+- That `--keep` is like moving its rhythms to the top of the file, but for the order that's shown.
+- Which refusal comes first, and its words.
 - That an outage, bursts or readings only by day don't make a record too short.
 - The energy at each heading, and the tide's axis, against plain sums over the readings. The energy
   on the chart is right for the days that it's said to be for, and a steady flow is one stream.

@@ -47,6 +47,11 @@ pub fn Fit.new(measured: Record, listed: [Rhythm], keep: [Text] = []) -> Fit {
   claim result.accounts_for(listed)
   claim result.has_true_reasons(measured, rhythms.ranked(listed, keep))
 
+  // A kept rhythm never gives way to one that isn't kept.
+  claim every drop in result.dropped {
+    if keep.has(drop.rhythm.name) and drop.reason is :too_close(rival) { keep.has(rival.name) }
+  }
+
   ranked = rhythms.ranked(listed, keep)
   equations = Equations(measured, ranked)
   sampling = Sampling {
@@ -61,12 +66,24 @@ pub fn Fit.new(measured: Record, listed: [Rhythm], keep: [Text] = []) -> Fit {
     Fitted { rhythm: choice.kept[k], ellipse: solution.ellipses[k] }
   })
 
+  spec as_ranked = fitted
+  spec chosen = choice
+
   // The file's order comes back only now, since rounding could make a solve in another order fail.
-  Fit {
+  found = Fit {
     steady: solution.steady,
     fitted: fitted.sorted_by(one => place_in(listed, one.rhythm)),
     dropped: choice.dropped.sorted_by(drop => place_in(listed, drop.rhythm)),
   }
+
+  spec reordered = found.fitted.map(one => one.rhythm)
+  prove as_ranked.map(one => one.rhythm) == chosen.kept
+  proof permutation_map(found.fitted, as_ranked, one => one.rhythm)
+  prove is_permutation(reordered, chosen.kept)
+  prove is_permutation(found.dropped, chosen.dropped)
+  proof rhythms.are_separate_in_any_order(reordered, chosen.kept, sampling.length)
+  proof rhythms.are_separate_in_any_order(reordered, chosen.kept, sampling.length_without_strays)
+  found
 }
 
 fn place_in(listed: [Rhythm], rhythm: Rhythm) -> Int {

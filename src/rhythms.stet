@@ -28,6 +28,14 @@ pub fn parse(text: Str) -> List<Rhythm> {
 
 // The order in which rhythms are chosen: those named in `keep`, and then the rest, each as listed.
 pub fn ranked(listed: [Rhythm], keep: [Text]) -> List<Rhythm> {
+  claim is_permutation(result, listed)
+  claim every j in 0..result.size {
+    every i in 0..j { keep.has(result[i].name) or not keep.has(result[j].name) }
+  }
+
+  claim if keep.is_empty() { result == listed }
+
+  proof permutation_partition(listed, one => keep.has(one.name), one => not keep.has(one.name))
   listed.filter(one => keep.has(one.name)) + listed.filter(one => not keep.has(one.name))
 }
 
@@ -68,6 +76,12 @@ pub spec fn are_separate(kept: [Rhythm], length: Duration) -> Bool {
   every j in 0..kept.size {
     every i in 0..j { gains_a_cycle(kept[i].period, kept[j].period, length) }
   }
+}
+
+pub proof fn are_separate_in_any_order(a: [Rhythm], b: [Rhythm], length: Duration) {
+  claim if is_permutation(a, b) and are_separate(b, length) { are_separate(a, length) }
+
+  permutation_all_pairs(a, b, (x, y) => gains_a_cycle(x.period, y.period, length))
 }
 
 // A dropped rhythm's flow is still in the readings, and would be fitted to any that's close to it.

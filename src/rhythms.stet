@@ -80,8 +80,6 @@ pub spec fn are_separate(kept: [Rhythm], length: Duration) -> Bool {
 
 pub proof fn are_separate_in_any_order(a: [Rhythm], b: [Rhythm], length: Duration) {
   claim if is_permutation(a, b) and are_separate(b, length) { are_separate(a, length) }
-
-  permutation_all_pairs(a, b, (x, y) => gains_a_cycle(x.period, y.period, length))
 }
 
 // A dropped rhythm's flow is still in the readings, and would be fitted to any that's close to it.

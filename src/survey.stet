@@ -112,6 +112,13 @@ pub fn Survey.new(take measured: Record, listed: [Rhythm], settings: Settings) -
   lost = found.dropped.filter(drop => settings.keep.has(drop.rhythm.name))
   if not lost.is_empty() { fail CannotKeep { lost } }
 
+  // Each listed rhythm is fitted or dropped, so a kept one that wasn't dropped is fitted.
+  prove every rhythm in listed {
+    if settings.keep.has(rhythm.name) {
+      any one in found.fitted { one.rhythm == rhythm }
+    }
+  }
+
   predicted = settings.plan.map(plan => Forecast(plan, measured, found, floodward))
   Survey {
     settings,

@@ -115,45 +115,69 @@ aren't weighted. The energy goes by the same times, without the doubling.
 
 ## What's proved
 
-These hold of the figures that the chart and the report are made from. The proofs begin once the
-files' rows have been parsed, and stop before anything is drawn or printed. They don't rule out a panic.
+These hold of the figures that the chart and the report are made from. Reading the files and the
+options is only tested, and so is drawing and printing. The proofs don't rule out a panic.
 
-- Any two fitted rhythms drift at least a whole cycle apart over the record (the Rayleigh criterion),
-  and each completes a cycle in it. That's so even without the gaps that have too few readings
-  beyond them: a lone reading bridges no gap, and each further one at most five hours (or five median
-  steps, if that's longer). Just which other gaps count is only tested.
-- Every rhythm that `--keep` names is fitted, or else the run is refused. It's refused for that only
-  if the name isn't listed, or the rhythm is dropped even though the kept ones count as listed first.
-  They do here and below, so a kept rhythm is never dropped as too close to one that isn't kept. That
-  the kept ones, and the others, each stay in the file's order is only tested.
-- A fitted rhythm drifts a whole cycle from every rhythm that's listed before it, fitted or not.
-- A fitted rhythm's period is more than twice the median time between readings.
+### Rhythms
+
+Here, kept rhythms count as listed before all the others. With `--keep`, it's only tested that the
+list otherwise stays in the file's order.
+
+- Any two fitted rhythms drift at least a whole cycle apart over the record (the Rayleigh criterion).
+  A fitted rhythm also drifts that far from every one that's listed before it, fitted or not.
+- A fitted rhythm completes a cycle in the record, and its period is more than twice the median time
+  between readings.
 - Every listed rhythm is either fitted or dropped. One that's dropped as too slow or too fast really
-  is, and one that's dropped as too close really is too close to the one named, which is listed
-  earlier. The fourth reason, that the readings are too few or too patchy, is only tested. So it
-  isn't proved that a rhythm is fitted whenever it could be.
+  is. One that's dropped as too close really is too close to the one named, which is listed earlier.
+- Every rhythm that `--keep` names is fitted, or else the run is refused. `--keep` causes a refusal
+  only if a name isn't listed, or its rhythm is dropped even with the kept ones first.
+
+The fourth reason for dropping a rhythm, that the readings are too few or too patchy, is only tested.
+So it isn't proved that a rhythm is fitted whenever it could be, even a kept one.
+
+### The record
+
 - Any two or more readings at different times make a record, which has all of them in order of time.
+- A few stray readings can't make a record long enough to fit a rhythm or to give a yield. A gap adds
+  nothing to that length if just one reading lies beyond it. Each further reading lets it be at most
+  five hours longer (or five times the median time between readings, if that's more). Which of the
+  remaining gaps count is only tested.
+
+### Flood and ebb
+
 - Each reading is in exactly one of flood, ebb or slack. It's slack just when it's slow enough, and
   otherwise it's within 90° of its stream's end of the tide's axis. Taking the other end as the flood
-  swaps the two streams. Finding that axis is only tested.
+  swaps the two streams.
 - The flood's end of the axis is within 80° of `--flood`, which is refused only if neither end is.
   Without that option, it's eastward or due north.
-- The angle from opposite is exactly what the flood's and the ebb's bearings make it. Finding those
-  bearings is only tested.
-- Without `--turbine`, no heading, to a tenth of a degree, has a higher computed energy than the one
-  that's chosen, and one is chosen unless there's no energy. It's given by its end on the flood's
-  side, and a tie goes to the first axis clockwise from north. Computing the energies is only tested.
-- With `--turbine`, all that holds of the computed yield instead, and the yield that's given is the
-  chosen heading's. Predicting the current and reading the curve are only tested.
-- Each of the year's ten-minute steps counts in exactly one month, which has 144 for each of its
-  days, at a power from zero to the curve's greatest. Each step's time is only tested, in every year.
-- There's a yield only if the record is 15 days long, without the gaps that don't count, at least half
-  of the times between readings are 4 hours or less, and the fit's computed share is at least 80%.
-  It's refused for no other reason, and is marked as rough just when that length is under 28 days.
-  Computing the share is only tested.
+- The angle from opposite is exactly what the flood's and the ebb's bearings make it.
 
-It's also proved that a file is saved only after the system has said that it's not an input. That
-doesn't cover an input that's moved there in between.
+Finding the tide's axis and those two bearings is only tested.
+
+### The heading and the yield
+
+- No heading, to a tenth of a degree, has more energy than the one that's chosen, or with `--turbine`,
+  a greater yield. One is chosen unless there's nothing to capture. It's given by its end on the
+  flood's side, and a tie goes to the first axis clockwise from north.
+- The yield that's given is the chosen heading's.
+- Each of the year's ten-minute steps counts in exactly one month, which has 144 for each of its
+  days, at a power from zero to the curve's greatest.
+- A yield is given just when the record is at least 15 days long, the median time between readings is
+  4 hours or less, and the fit explains at least 80%, unless `--keep` or `--flood` has stopped the run.
+  It's marked as rough just when the record is under 28 days long. Both lengths leave out the gaps
+  to stray readings.
+
+Working out the figures in these rules is only tested: each heading's energy, each step's time,
+current and power, the yield that they add up to, and the share that the fit explains.
+
+Meeting these rules doesn't make a yield right. The 15 and 28 days include the other gaps, and
+readings in bursts have a short median time however far apart the bursts are. So a few short visits,
+or a burst twice a day, can get a yield that's well off, with no warning.
+
+### Files
+
+The chart is saved only after the system has said that its file isn't one of the inputs. That doesn't
+cover an input that's moved there in between.
 
 ## What's checked as it runs
 
@@ -171,7 +195,8 @@ package.stet let the program write no file but the one that `-o` names.
 - Which reason a dropped rhythm is given, and which rhythm it names, if there are several.
 - That `--keep` is like moving its rhythms to the top of the file, but for the order that's shown.
 - Which refusal comes first, and its words.
-- That an outage, bursts or readings only by day don't make a record too short.
+- That an outage, bursts or readings only by day don't make a record too short, if the readings on
+  each side of a gap cover at least a fifth of its length.
 - The energy at each heading, and the tide's axis, against plain sums over the readings. The energy
   on the chart is right for the days that it's said to be for, and a steady flow is one stream.
 - Each stream's bearing, on worked examples and against a plain weighted sum.

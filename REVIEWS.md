@@ -45,3 +45,64 @@ Each follows the written rules, and the report names what was dropped. But each 
   numbers, and names with markup or control characters.
 - Pipes as inputs, an input as the output, a full disk and a missing folder. One chart in Chromium.
 - 2.6 million readings take 1.3 s with 10 rhythms, and 15 s with 148. 400 days with 402 take 9 s.
+
+## 2027-01-08, of 102dff9
+A second review, of what the first left: sparse and part-day records, the chart without `--turbine`,
+and links. Two more bugs, and three cases for the owner. The bug above is still there. `site.csv` is
+as above, and `month.csv` is from `make_readings.py 30`.
+
+### Bug 1: a dropped rhythm's flow is drawn as a later rhythm's ellipse
+- **Input:** the example periods, with readings:
+  - (a) every 8 hours (`make_readings.py 30 28800`).
+  - (b) every 12 hours (`make_readings.py 30 43200`), and `MSf,354.3670666` added to the periods.
+  - (c) for four hours a day (`grep -E '^time|T(09|1[0-2])' site.csv`), and `S4,6` added.
+- **Right answer:** K1 in (a), and MSf in (b), are dropped and named. Rule 1 of NOTES.md says that no
+  rhythm is fitted if the record can't separate it from an earlier one, "even one that was dropped".
+  Read every 8 hours, S2 is exactly a 24-hour rhythm, which takes a year to separate from K1. Read
+  every 12 hours, M2 is MSf, however long the record. In (c), S4 shouldn't be drawn with S2's flow
+  either, though the rule is less plain there, since the two are only partly confused.
+- **What it did:** it exits with 0, and names S2 or M2 as dropped, but casts no doubt on these cards:
+  - (a) **K1 is 0.582 m/s** toward 058.9°. The site's is 0.16 toward 095°, and with S2 taken out of
+    the site, the card says 0.172. `--keep K1` isn't refused. With two readings ten minutes apart
+    every 8 hours, K1 is rightly dropped.
+  - (b) **MSf is 1.768 m/s,** at a site that has none. Daily readings give 1.784.
+  - (c) **S4 is 0.448 m/s,** at a site that has none, or 0.038 with S2 taken out. This one gets a
+    yield too: 267.4 MWh, with "fit explains: 99.4%", against 230.4 MWh and 92.5% without S4.
+
+### Bug 2: an exact tie in energy doesn't always go to the first axis (slight)
+- **Input:** these readings, and any periods.
+
+      time,speed,direction
+      2026-03-01 00:00,1,15
+      2026-03-01 06:00,1,275
+
+- **Right answer:** the axis 017.7° / 197.7°. By symmetry it ties exactly with 092.3°, and NOTES.md
+  gives an exact tie to the first clockwise from north. With 95 for 275, the same line, it does win.
+- **What it did:** it recommends 092.3° / 272.3°. No energy is lost, and real readings will hardly tie.
+
+### For the owner to decide
+Each follows the written rules.
+
+1. **One bad reading can turn the turbine by 53°.** The limit of 50 m/s lets through codes such as
+   9.99 and 32.767. With one of month.csv's 4,321 rows changed (`sed '1001s/,.*/,32.767,0/'`), the
+   heading goes from 059.3° to **006.6°**, and the energy from 1,191 to 3,264 kWh. Twenty rows of
+   `9.99,0` give 014.7°. There's no warning, though the dial and the peak show the speed. With
+   `--turbine`, the one bad row hardly matters. Should the limit be lower, or such a reading be named?
+2. **A few hours' readings each day get a yield that's well off, with no warning.** From site.csv,
+   09:00 to 12:00 (`grep -E '^time|T(09|1[01])'`) gives **215.5 MWh**, and 12:00 to 16:00 gives
+   **332.1**, for 297.6. S2 is dropped, and the fit explains over 95%. Eight hours a day gives 300.1.
+   This is the first review's cases 1 and 2 again: should a rhythm that's too patchy bring a warning?
+3. **A meter that stops turning lowers the yield, with no warning.** With month.csv's last three days
+   at a speed of 0, it's **217.1 MWh** for 298.0, and the fit still explains 86.6%. With five days,
+   it's 195.8 MWh and 84.0%. Should days of still water at a tidal site be named?
+
+### What else was tried, and was right
+- 200 random sites without `--turbine`, with uneven and shuffled times in mixed offsets, `--flood`,
+  `--slack` and `--directions from`. Each stream's bearing, count and peak, the number of readings in
+  the dots, the heading and its energy, and 773 cards' speeds, axes and turns matched a separate model.
+- An input as the output by a symbolic link, a hard link, /dev/stdin and /dev/stdout. Each is refused,
+  and the input is unharmed. Saving through a link keeps the link and the file's permissions.
+- Decimal commas, stray or unclosed quotes and rows of blanks are refused, with their line. Unnamed
+  columns at the end, and the years 1 and 9999, are read. Odd and repeated options behave.
+- Four charts in Chromium: a rough yield with long names, a tide due north and south, a current that
+  never reverses, and one across its tide. Nothing is cut off, though an ellipse may cross a label.

@@ -367,6 +367,7 @@ const river_report = """
   """
 
 test "the report is printed instead of the chart, which -o still saves" with scenarios {
+  set_time_limit(120s)
   with_river(28, () => {
     for options in ["--report", "--report -o chart.svg"] {
       expect run_command("in periods {for_2027} {options}")

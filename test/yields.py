@@ -15,7 +15,7 @@ usual = "--year 2027 --flood 60 -o chart.svg"
 
 
 def measure(days, hours_apart):
-    maker = [sys.executable, examples / "make_readings.py", str(days), str(3600 * hours_apart)]
+    maker = [sys.executable, examples / "make_readings.py", str(days), str(round(3600 * hours_apart))]
     return [row.split(",") for row in subprocess.check_output(maker, text=True).splitlines()[1:]]
 
 
@@ -88,3 +88,14 @@ expect_refusal(
     run(measure(21, 3), names=["N2", "M2", "S2"]),
     "the fit explains 29.8% of the flow, and a yield needs 80%",
 )
+
+# Three visits of 2½ days, all at spring tides, and then three readings twice a day.
+site = measure(40, 1 / 6)
+visits = site[:361:6] + site[2124:2485:6] + site[4248:4609:6]
+bursts = [row for i, row in enumerate(site) if 18 <= i % 72 < 21]
+for rows, days in [(visits, "7.50"), (bursts, "0.00")]:
+    expect_refusal(
+        run(rows),
+        f"the record has {days} days in unbroken stretches of at least 12 hours, "
+        "and a yield needs 15 days",
+    )

@@ -1,6 +1,7 @@
 // Whether a record and its fit are good enough to predict a year from.
 import ./fit { Fit }
 import ./record { Record }
+import ./stretches { micros_watched }
 
 const day = 24h
 const least_days = 15
@@ -18,12 +19,17 @@ pub type Refusal =
 pub spec fn is_enough(measured: Record, found: Fit) -> Bool {
   measured.length_without_strays() >= 360h
     and measured.usual_step() <= 4h
+    and micros_watched(measured.readings) >= 360h.micros()
     and found.share_explained(measured) >= 0.8
 }
 
 pub fn Trust.new(measured: Record, found: Fit) -> Trust {
   claim succeeds == is_enough(measured, found)
-  claim if succeeds { result.is_rough == (measured.length_without_strays() < 672h) }
+  claim if succeeds {
+    result.is_rough
+      == (measured.length_without_strays() < 672h
+        or micros_watched(measured.readings) < 672h.micros())
+  }
 
   length = measured.length_without_strays()
   if length < day * least_days { fail Refusal.too_short(length, length < measured.length()) }

@@ -1,11 +1,7 @@
 # Notes
 
 ## Open questions about the spec
-- What if two kept rhythms are too close to each other, as M2 and N2 are in three weeks? The ticket
-  doesn't say. They can't both be fitted (rule 1) and neither can be dropped (rule 10), so the run
-  exits with 1 and names both.
-- Should readings in bursts get a yield? Three readings a minute apart, twice a day, have a median
-  step of a minute. So they pass the 4-hour rule, though the bursts are 12 hours apart.
+None.
 
 ## Rules that must always hold
 1. Two rhythms too close to separate in my record are never both fitted. No rhythm is fitted if my
@@ -24,6 +20,8 @@
 9. I never get a yield from a record that's too short or a fit that explains too little.
 10. Every chart and report that I get has all my kept rhythms fitted.
 11. I never get a yield from readings that are usually over 4 hours apart.
+12. I never get a yield from under 15 days of stretches that last at least 12 hours, where a stretch
+    ends wherever two neighbouring readings are over 4 hours apart.
 
 ## Other rules
 - Columns are found by name in any order or case, and other columns are ignored.
@@ -78,7 +76,8 @@
   just a row's speed gets that row's power.
 - Only the first of these is reported: a mistake in a file, a `--keep` that isn't listed, a `--flood`
   across the tide, kept rhythms that can't be fitted, and a refused yield.
-- A yield is refused for the first that holds of under 15 days, over 4 hours and under 80%.
+- A yield is refused for the first that holds of a record under 15 days, a median over 4 hours,
+  stretches under 15 days, and a fit under 80%.
 - A refusal never rounds its figure to the one that's needed: 79.99% is given as 79.9%, and 4 hours
   and a second as 4.01 hours.
 - A lull isn't broken by the end of a month, and those at the year's two ends aren't joined.

@@ -97,10 +97,18 @@ Of headings that tie, the first clockwise from north wins. So in a flow that's a
 turbine's rated speed, where many headings give full power, the heading may be well off the flow.
 
 The share that the fit explains is 1 less the sum of its squared errors over the sum of the readings'
-squared speeds, both weighted as below. A yield is refused if the record is under 15 days long, if
-the median time between readings is over 4 hours, or if the fit explains under 80%. Under 28 days, it
-comes with a warning. As for choosing rhythms, the gap to a few stray readings doesn't count toward
-that length.
+squared speeds, both weighted as below.
+
+The readings are split into stretches wherever two neighbours are over 4 hours apart. A stretch lasts
+from its first reading to its last, and is long if that's at least 12 hours. A yield is refused if:
+
+- The record is under 15 days long. As for choosing rhythms, the gap to a few stray readings doesn't
+  count toward that length.
+- The median time between readings is over 4 hours.
+- The long stretches add up to under 15 days.
+- The fit explains under 80%.
+
+If the record or its long stretches come to under 28 days, the yield has a warning that it's rough.
 
 ## How readings are weighted
 
@@ -162,17 +170,13 @@ Finding the tide's axis and those two bearings is only tested.
 - The yield that's given is the chosen heading's.
 - Each of the year's ten-minute steps counts in exactly one month, which has 144 for each of its
   days, at a power from zero to the curve's greatest.
-- A yield is given just when the record is at least 15 days long, the median time between readings is
-  4 hours or less, and the fit explains at least 80%, unless `--keep` or `--flood` has stopped the run.
-  It's marked as rough just when the record is under 28 days long. Both lengths leave out the gaps
-  to stray readings.
+- A yield is given just when the record and its long stretches each come to at least 15 days, the
+  median time between readings is 4 hours or less, and the fit explains at least 80%, unless `--keep`
+  or `--flood` has stopped the run. It's marked as rough just when the record or its long stretches
+  come to under 28 days. The record's length leaves out the gaps to stray readings.
 
 Working out the figures in these rules is only tested: each heading's energy, each step's time,
 current and power, the yield that they add up to, and the share that the fit explains.
-
-Meeting these rules doesn't make a yield right. The 15 and 28 days include the other gaps, and
-readings in bursts have a short median time however far apart the bursts are. So a few short visits,
-or a burst twice a day, can get a yield that's well off, with no warning.
 
 ### Files
 

@@ -1,5 +1,39 @@
 // The stretches of a record, in which the meter watched the tide without a break.
-import ./record { Reading }
+import ./record { Reading, Record }
+
+const longest_step = 4h
+
+// A shorter stretch misses part of the tide's cycle.
+pub const least_hours = 12
+
+fn ends_stretch(readings: [Reading], at: Int) -> Bool {
+  at == readings.size - 1 or readings[at + 1].time - readings[at].time > longest_step
+}
+
+// Adds up the stretches that are long enough, each from its first reading to its last.
+pub fn time_watched(measured: Record) -> Duration {
+  claim result.micros() == micros_watched(measured.readings)
+
+  readings = measured.readings
+  var total = 0s, first = 0
+  for last in 0..readings.size {
+    invariant 0 <= first <= last
+    invariant first == 0 or ends_stretch(readings, first - 1)
+    invariant if last < readings.size { is_unbroken(readings, first, last) } else { first == last }
+    invariant 0s <= total <= readings[min(first, readings.size - 1)].time - readings[0].time
+    invariant total.micros() == micros_watched_before(readings, first)
+
+    if not ends_stretch(readings, last) { continue }
+
+    length = readings[last].time - readings[first].time
+    if length >= 1h * least_hours { total += length }
+    proof stretch_counts_whole(readings, first, last, last)
+    prove not is_watched(readings, last)
+    first = last + 1
+  }
+
+  total
+}
 
 // No two neighbours from `first` to `last` are over 4 hours apart.
 spec fn is_unbroken(readings: [Reading], first: Int, last: Int) -> Bool {
@@ -20,6 +54,29 @@ spec fn micros_watched_after(readings: [Reading], at: Int) -> Int {
   if is_watched(readings, at) { (readings[at + 1].time - readings[at].time).micros() } else { 0 }
 }
 
+spec fn micros_watched_before(readings: [Reading], end: Int) -> Int {
+  range_list(0, end).sum(at => micros_watched_after(readings, at))
+}
+
 pub spec fn micros_watched(readings: [Reading]) -> Int {
-  range_list(0, readings.size - 1).sum(at => micros_watched_after(readings, at))
+  micros_watched_before(readings, readings.size)
+}
+
+// Either every step of a stretch is watched, or none is.
+proof fn stretch_counts_whole(readings: [Reading], first: Int, last: Int, end: Int) {
+  require is_unbroken(readings, first, last) and first <= end <= last
+  require first == 0 or readings[first].time - readings[first - 1].time > 4h
+  require last == readings.size - 1 or readings[last + 1].time - readings[last].time > 4h
+  require every j in 0..readings.size {
+    every i in 0..j { readings[i].time < readings[j].time }
+  }
+
+  spec is_long = readings[last].time - readings[first].time >= 12h
+  claim micros_watched_before(readings, end) - micros_watched_before(readings, first)
+    == if is_long { (readings[end].time - readings[first].time).micros() } else { 0 }
+
+  if end > first {
+    stretch_counts_whole(readings, first, last, end - 1)
+    prove is_watched(readings, end - 1) == is_long
+  }
 }

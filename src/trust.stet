@@ -14,6 +14,7 @@ pub type Trust { pub readonly explained: F64, pub readonly is_rough: Bool }
 pub type Refusal =
   | too_short(length: Duration, has_strays: Bool)
   | too_sparse(step: Duration)
+  | too_patchy(watched: Duration)
   | poor_fit(explained: F64)
 
 pub spec fn is_enough(measured: Record, found: Fit) -> Bool {
@@ -37,10 +38,13 @@ pub fn Trust.new(measured: Record, found: Fit) -> Trust {
   step = measured.usual_step()
   if step > 1h * most_hours_apart { fail Refusal.too_sparse(step) }
 
+  watched = stretches.time_watched(measured)
+  if watched < day * least_days { fail Refusal.too_patchy(watched) }
+
   explained = found.share_explained(measured)
   if not (explained >= least_explained) { fail Refusal.poor_fit(explained) }  // NaN is refused too.
 
-  Trust { explained, is_rough: length < day * ample_days }
+  Trust { explained, is_rough: min(length, watched) < day * ample_days }
 }
 
 pub fn Trust.warning(self) -> Text? {
@@ -55,19 +59,24 @@ pub fn Trust.warning(self) -> Text? {
 pub fn Refusal.message(self) -> Text {
   match self {
     :too_short(length, has_strays) => {
-      days = min(length.float_seconds() / day.float_seconds(), F64(least_days) - 0.01).to_fixed(2)
       strays = if has_strays { " without the gaps to its stray readings" } else { "" }
-      "the record is {days} days long{strays}, and a yield needs {least_days} days"
+      "the record is {too_few_days(length)} days long{strays}, and a yield needs {least_days} days"
     }
     :too_sparse(step) => {
       hours = max(step.float_seconds() / 3600.0, F64(most_hours_apart) + 0.01).to_fixed(2)
       "the median time between readings is {hours} hours, "
         + "and a yield needs {most_hours_apart} hours or less"
     }
+    :too_patchy(watched) => "the record has {too_few_days(watched)} days in unbroken stretches "
+      + "of at least {stretches.least_hours} hours, and a yield needs {least_days} days"
     :poor_fit(explained) => {
       needed = 100.0 * least_explained
       percent = (100.0 * explained).clamp(0.0, needed - 0.1).to_fixed(1)
       "the fit explains {percent}% of the flow, and a yield needs {needed}%"
     }
   }
+}
+
+fn too_few_days(length: Duration) -> Text {
+  min(length.float_seconds() / day.float_seconds(), F64(least_days) - 0.01).to_fixed(2)
 }

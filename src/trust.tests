@@ -22,11 +22,39 @@ test "a record is refused under 15 days, and rough under 28" {
 }
 
 test "an outage counts toward the length, but the gap to a stray reading doesn't" {
-  expect verdict(half_hours(0, 6) + half_hours(10, 16)) == rough
+  expect verdict(half_hours(0, 6) + half_hours(10, 16)) == too_patchy("11.96")
   expect verdict(half_hours(0, 20) + [365 * 1440]) == rough
   expect verdict(half_hours(0, 14) + [365 * 1440])
     == "the record is 13.98 days long without the gaps to its stray readings, "
       + "and a yield needs 15 days"
+}
+
+fn too_patchy(days: Str) -> Text {
+  "the record has {days} days in unbroken stretches of at least 12 hours, and a yield needs 15 days"
+}
+
+test "stretches that add up to under 15 days are refused, and under 28 are rough" {
+  (days, minutes_short, expected) =
+    each((15, 1, too_patchy("14.99")), (15, 0, rough), (28, 1, rough), (28, 0, "trusted"))
+  week = half_hours(-27, -20) + [-20 * 1440]
+  expect verdict(week + half_hours(7, days) + [days * 1440 - minutes_short]) == expected
+}
+
+test "a stretch ends at a step of over 4 hours, and counts if it lasts 12" {
+  // Each of 30 days has this many minutes of readings, which begin with the given step.
+  (step, length, expected) = each(
+    (240, 720, rough),
+    (241, 720, too_patchy("0.00")),
+    (240, 719, too_patchy("0.00")),
+    (241, 961, rough),
+  )
+  one_day = [0] + List.filled_by((length - step) / 10, i => step + 10 * i) + [length]
+  expect verdict(List.filled_by(30, i => one_day.map(at => 1440 * i + at)).join([])) == expected
+}
+
+test "long stretches don't excuse a record that's short without its strays" {
+  (days, expected) = each((15, "the record is 14.83 days long"), (28, rough))
+  expect verdict([0] + half_hours(0, days)[8..] + [days * 1440]).starts_with(expected)
 }
 
 fn too_sparse(hours: Str) -> Text {
@@ -44,13 +72,17 @@ test "readings are too sparse only if more than half of the steps are over 4 hou
   // The steps are 12 hours and 1 hour by turns.
   minutes = List.filled_by(122, i => i / 2 * 780 + i % 2 * 720)
   expect verdict(minutes) == too_sparse("12.00")
-  expect verdict(minutes[..121]) == "trusted"
+  expect verdict(minutes[..121]) == too_patchy("0.00")
 }
 
 test "sparse readings are refused after a short record, and before a poor fit" {
   expect verdict(List.filled_by(60, i => i * 270), 1.0).ends_with("15 days")
   expect verdict(List.filled_by(200, i => i * 270), 1.0) == too_sparse("4.50")
   expect verdict(List.filled_by(200, i => i * 210), 1.0).ends_with("80%")
+}
+
+test "a patchy record is refused before a poor fit" {
+  expect verdict(half_hours(0, 6) + half_hours(10, 16), 1.0) == too_patchy("11.96")
 }
 
 test "a fit is refused under 80%, before rounding" {

@@ -64,3 +64,21 @@ assert list(fastest(words)) == list(fastest(chart(month))) == list(hours)[:8], f
 words = chart(measure(1, 120)[:361] + measure(6, 3600)[13:], ["M2", "K1", "M4"])
 assert fastest(words) == {"M2": "2.367", "K1": "0.185", "M4": "0.175"}, words
 assert "Flood toward 063.7°" in words and "Ebb toward 233.1°" in words, words
+
+# Read every 8 hours, S2 is too fast to follow, and looks like a daily rhythm.
+mistaken_for = "at the times of the readings, it can't be told from {}.".format
+too_fast = "the readings are too far apart to follow it."
+eight_hourly = measure(30, 8 * 3600)
+words = chart(eight_hourly)
+assert fastest(words) == {"O1": "0.062"}, fastest(words)
+assert reasons(words) == {
+    **dict.fromkeys(["M2", "S2", "N2", "M4", "MS4", "M6", "K2"], too_fast),
+    "K1": mistaken_for("S2"),
+    "P1": "too close to K1 (23.93 h). Separating them takes a record of 182.7 days.",
+}, reasons(words)
+
+# The site has no MSf or S4, so neither is drawn with the flow of M2 or S2.
+hours.update(MSf="354.3670666", S4="6")
+assert reasons(chart(measure(30, 12 * 3600)))["MSf"] == mistaken_for("M2")
+mornings = [row for row in measure(40, 600) if "09" <= row[11:13] <= "12"]
+assert reasons(chart(mornings))["S4"] == mistaken_for("S2")

@@ -19,11 +19,12 @@ def measure(days, hours_apart):
     return [row.split(",") for row in subprocess.check_output(maker, text=True).splitlines()[1:]]
 
 
-def run(rows, options=usual, names=hours, curve=sample_curve):
+def run(rows, options=usual, names=hours, curve=sample_curve, more_periods=()):
     """Returns the exit code, the report and any message."""
     saved.unlink(missing_ok=True)
     Path("readings.csv").write_text("\n".join(["time,speed,direction", *map(",".join, rows)]))
-    Path("periods.csv").write_text("\n".join(["name,hours"] + [f"{n},{hours[n]}" for n in names]))
+    periods = ["name,hours", *(f"{n},{hours[n]}" for n in names), *more_periods]
+    Path("periods.csv").write_text("\n".join(periods))
     Path("turbine.csv").write_text(curve)
     args = f"readings.csv periods.csv --turbine turbine.csv --report {options}".split()
     done = subprocess.run([os.environ["PROGRAM"], *args], capture_output=True, text=True)
@@ -89,8 +90,14 @@ expect_refusal(
     "the fit explains 29.8% of the flow, and a yield needs 80%",
 )
 
-# Three visits of 2½ days, all at spring tides, and then three readings twice a day.
+# Read every 4 hours, M4 looks like 2SM2.
 site = measure(40, 1 / 6)
+months = "25.8 23.0 24.8 23.6 24.2 23.8 25.6 26.3 25.0 26.2 24.6 24.9"
+dropped = "M4, MS4, M6, K2, P1, 2SM2"
+result = run(site[:4321:24], more_periods=["2SM2,11.60695157"])
+expect_report(result, "058.3 297.7 34.0% 72.2% 590 99.0%", dropped, months)
+
+# Three visits of 2½ days, all at spring tides, and then three readings twice a day.
 visits = site[:361:6] + site[2124:2485:6] + site[4248:4609:6]
 bursts = [row for i, row in enumerate(site) if 18 <= i % 72 < 21]
 for rows, days in [(visits, "7.50"), (bursts, "0.00")]:

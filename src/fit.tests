@@ -178,6 +178,55 @@ test "an even record hides no rhythm that it samples three times a cycle" (
   expect found.dropped.all(drop => drop.reason is not :hidden)
 }
 
+// Measures a flow to and fro at one period, at every 15° of phase, and fits the other rhythm to it.
+// Returns that rhythm's greatest speed, which is within 1% of the greatest at any phase.
+fn speed_borrowed(minutes: [Int], lender: Rhythm, borrower: Rhythm) -> F64 {
+  var fastest = 0.0
+  for turn in 0..12 {
+    measured = measure(minutes, hours => {
+      vec2((tau * (3600.0 * hours / lender.period.float_seconds() + F64(turn) / 24.0)).cos(), 0.0)
+    })
+
+    fastest = max(fastest, Fit(measured, [borrower]).fitted[0].ellipse.major())
+  }
+
+  fastest
+}
+
+// Sparse or part-day readings make many of these look alike.
+const tidal_minutes = [745, 720, 1436, 1549, 373, 360, 480, 248, 696, 21_262, 525_960]
+
+type HoursApart = Int where 1 <= it <= 12
+type HoursUnread = Int where 0 <= it <= 21
+
+test "no fitted rhythm would take over half of the flow of an earlier one that's dropped" (
+  apart: HoursApart,
+  unread: HoursUnread,
+  extra: u8,
+  seed: u8,
+) {
+  // Part of each day has no readings, and a spell of frequent ones makes the weights differ.
+  daily = List
+    .filled_by(16 * 24 / apart, i => 60 * apart * i)
+    .filter(minute => minute % 1440 < 60 * (24 - unread))
+  minutes = samples.with_stretches(daily, [(extra % 16, extra)])
+
+  var rng = random.new(seed)
+  var listed = tidal_minutes.map(period => Rhythm { name: "R{period}", period: 1m * period })
+  rng.shuffle(edit listed)
+  keep = listed.filter(_ => rng.below(4) == 0).map(rhythm => rhythm.name)
+  found = Fit(measure(minutes, tide), listed, keep)
+
+  var dropped = List<Rhythm>()
+  for rhythm in rhythms.ranked(listed, keep) {
+    if found.fitted.any(one => one.rhythm == rhythm) {
+      for earlier in dropped { expect speed_borrowed(minutes, earlier, rhythm) < 0.500_001 }
+    } else {
+      dropped.push(rhythm)
+    }
+  }
+}
+
 test "two readings fit only a steady flow" {
   found = Fit(measure([0, 100_000], _ => vec2(1.0, 0.0)), [m2, s2])
   expect found.fitted.is_empty() and found.steady.x == 1.0

@@ -5,8 +5,9 @@ None.
 
 ## Rules that must always hold
 1. Two rhythms too close to separate in my record are never both fitted. No rhythm is fitted if my
-   record can't separate it from one that I listed before it, even one that was dropped. Kept
-   rhythms count as listed before all the others.
+   record can't separate it from one that I listed before it, even one that was dropped, whether for
+   the record's length or for the times of its readings. Kept rhythms count as listed before all
+   the others.
 2. Every rhythm that I list is either fitted or named on the chart as dropped, with a true reason.
 3. Each reading appears in exactly one of flood, ebb or slack.
 4. Bearings always show where the water is going.
@@ -48,8 +49,9 @@ None.
   that readings cover, it counts as the longer of those two.
 - For choosing rhythms, a record runs from its first reading to its last, less each gap that's over
   five times as long as the time that the readings cover before it, or after it.
-- The reason given is the first that holds of too slow, too fast, too close and too patchy. For too
-  close, the chart names the first such rhythm that's fitted, or else the first that's dropped.
+- The reason given is the first that holds of too slow, too fast, too close, too patchy, and mistaken
+  for a dropped rhythm. For too close, the chart names the first such rhythm that's fitted, or else
+  the first that's dropped. For the last reason, it names the first, whatever that one was dropped for.
 - A rhythm that's too slow or too close only without the gaps that don't count is called too patchy.
 - If all the rhythms are dropped, and none is kept, the rest is still drawn.
 - If several kept rhythms can't be fitted, the message names each, with the reason in the chart's words.

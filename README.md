@@ -28,6 +28,11 @@ close to any that's listed before it, even one that was itself dropped:
     M2,12.4206012
     S2,12
 
+A rhythm is also dropped if, at the times of the readings, it can't be told from an earlier one that
+was dropped, as K1 can't from S2 with readings every 8 hours. That's when a flow to and fro at the
+earlier one's period, peaking at 1 m/s, could at some phase give it a fastest speed over 0.5 m/s. For
+this it's fitted with only the steady flow, at the readings' times and weights.
+
 | Option | Meaning |
 |-|-|
 | `-o FILE` | Saves the chart instead of printing it. |
@@ -135,12 +140,14 @@ list otherwise stays in the file's order.
   A fitted rhythm also drifts that far from every one that's listed before it, fitted or not.
 - A fitted rhythm completes a cycle in the record, and its period is more than twice the median time
   between readings.
+- No rhythm is fitted without passing the 0.5 m/s check against each earlier one that was dropped.
+  Working out that speed is only tested.
 - Every listed rhythm is either fitted or dropped. One that's dropped as too slow or too fast really
   is. One that's dropped as too close really is too close to the one named, which is listed earlier.
 - Every rhythm that `--keep` names is fitted, or else the run is refused. `--keep` causes a refusal
   only if a name isn't listed, or its rhythm is dropped even with the kept ones first.
 
-The fourth reason for dropping a rhythm, that the readings are too few or too patchy, is only tested.
+That the readings really are too few or too patchy for a rhythm that's dropped so is only tested.
 So it isn't proved that a rhythm is fitted whenever it could be, even a kept one.
 
 ### The record
@@ -196,6 +203,7 @@ package.stet let the program write no file but the one that `-o` names.
 - The weights, and that evenly spaced readings each count exactly once.
 - Dropping a rhythm that gaps in the record hide, just either side of the limit on noise, and that an
   even record hides none that it samples three times a cycle.
+- The speed that a rhythm could take from a dropped one, against fits of real flows at twelve phases.
 - Which reason a dropped rhythm is given, and which rhythm it names, if there are several.
 - That `--keep` is like moving its rhythms to the top of the file, but for the order that's shown.
 - Which refusal comes first, and its words.

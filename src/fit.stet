@@ -31,6 +31,18 @@ pub spec fn Fit.borrows_from_no_earlier(self, measured: Record, listed: [Rhythm]
   }
 }
 
+// Nor if, at the times of the readings, it could be mistaken for an earlier one that isn't fitted.
+pub spec fn Fit.mistakes_no_earlier(self, equations: Equations, listed: [Rhythm]) -> Bool {
+  kept = @fitted.map(one => one.rhythm)
+  every rhythm in kept {
+    any at in 0..listed.size {
+      listed[at] == rhythm and every earlier in listed[..at] {
+        kept.has(earlier) or not equations.could_mistake(rhythm, earlier)
+      }
+    }
+  }
+}
+
 pub spec fn Fit.has_true_reasons(self, measured: Record, listed: [Rhythm]) -> Bool {
   every drop in @dropped {
     rhythms.is_fair(drop, measured.length(), measured.usual_step())
@@ -43,13 +55,18 @@ pub fn Fit.new(measured: Record, listed: [Rhythm], keep: [Text] = []) -> Fit {
   // Two rhythms too close to separate in this record are never both fitted.
   claim rhythms.are_separate(result.fitted.map(one => one.rhythm), measured.length())
   claim result.is_supported_by(measured)
-  claim result.borrows_from_no_earlier(measured, rhythms.ranked(listed, keep))
+
+  spec order = rhythms.ranked(listed, keep)
+  claim result.borrows_from_no_earlier(measured, order)
+  claim result.mistakes_no_earlier(Equations(measured, order), order)
   claim result.accounts_for(listed)
-  claim result.has_true_reasons(measured, rhythms.ranked(listed, keep))
+  claim result.has_true_reasons(measured, order)
 
   // A kept rhythm never gives way to one that isn't kept.
   claim every drop in result.dropped {
-    if keep.has(drop.rhythm.name) and drop.reason is :too_close(rival) { keep.has(rival.name) }
+    if keep.has(drop.rhythm.name) and drop.reason is :too_close(rival) | :mistaken_for(rival) {
+      keep.has(rival.name)
+    }
   }
 
   ranked = rhythms.ranked(listed, keep)
@@ -60,7 +77,12 @@ pub fn Fit.new(measured: Record, listed: [Rhythm], keep: [Text] = []) -> Fit {
     step: measured.usual_step(),
   }
 
-  choice = rhythms.choose(ranked, sampling, trial => equations.solve(trial) is not none)
+  choice = rhythms.choose(
+    ranked,
+    sampling,
+    trial => equations.solve(trial) is not none,
+    (rhythm, other) => equations.could_mistake(rhythm, other),
+  )
   solution = equations.solve(choice.kept) else panic("what was kept has been solved before")
   fitted = List.filled_by(choice.kept.size, k => {
     Fitted { rhythm: choice.kept[k], ellipse: solution.ellipses[k] }
@@ -80,6 +102,8 @@ pub fn Fit.new(measured: Record, listed: [Rhythm], keep: [Text] = []) -> Fit {
   spec reordered = found.fitted.map(one => one.rhythm)
   prove as_ranked.map(one => one.rhythm) == chosen.kept
   prove is_permutation(reordered, chosen.kept)
+  prove every rhythm in chosen.kept { reordered.has(rhythm) }
+  prove every rhythm in reordered { chosen.kept.has(rhythm) }
   proof rhythms.are_separate_in_any_order(reordered, chosen.kept, sampling.length)
   proof rhythms.are_separate_in_any_order(reordered, chosen.kept, sampling.length_without_strays)
   found

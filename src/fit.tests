@@ -175,7 +175,7 @@ test "an even record hides no rhythm that it samples three times a cycle" (
 ) {
   listed = List.filled_by(periods.size, i => Rhythm { name: "R{i}", period: 1m * periods[i] })
   found = Fit(measure(half_hours(0, 7), tide), listed)
-  expect found.dropped.all(drop => drop.reason is not :hidden)
+  expect found.dropped.all(drop => drop.reason is :too_slow | :too_close(_))
 }
 
 // Measures a flow to and fro at one period, at every 15° of phase, and fits the other rhythm to it.
@@ -199,7 +199,7 @@ const tidal_minutes = [745, 720, 1436, 1549, 373, 360, 480, 248, 696, 21_262, 52
 type HoursApart = Int where 1 <= it <= 12
 type HoursUnread = Int where 0 <= it <= 21
 
-test "no fitted rhythm would take over half of the flow of an earlier one that's dropped" (
+test "no fitted rhythm could take over half of an earlier dropped one's flow, and the first is named" (
   apart: HoursApart,
   unread: HoursUnread,
   extra: u8,
@@ -222,9 +222,34 @@ test "no fitted rhythm would take over half of the flow of an earlier one that's
     if found.fitted.any(one => one.rhythm == rhythm) {
       for earlier in dropped { expect speed_borrowed(minutes, earlier, rhythm) < 0.500_001 }
     } else {
+      if found.dropped.first_where(drop => drop.rhythm == rhythm)?.reason
+          is some(:mistaken_for(named)) {
+        at = dropped.find(named) else panic("the one that's named is earlier, and dropped")
+        expect speed_borrowed(minutes, named, rhythm) > 0.495
+        for earlier in dropped[..at] { expect speed_borrowed(minutes, earlier, rhythm) < 0.500_001 }
+      }
+
       dropped.push(rhythm)
     }
   }
+}
+
+test "a rhythm that's mistaken for a dropped one is fitted if it's kept, or listed first" {
+  k1 = Rhythm { name: "K1", period: 86_164s }
+  measured = measure(List.filled_by(91, i => 480 * i), tide)
+  too_fast = Dropped { rhythm: s2, reason: :too_fast }
+  expect Fit(measured, [s2, k1]).dropped
+    == [too_fast, Dropped { rhythm: k1, reason: :mistaken_for(s2) }]
+  expect Fit(measured, [s2, k1], ["K1"]).dropped == [too_fast]
+  expect Fit(measured, [k1, s2]).dropped == [too_fast]
+}
+
+test "a rhythm that would take exactly half of a dropped one's flow is fitted" {
+  // Every third hour has no reading, which makes a 48-minute rhythm look half like S2.
+  minutes = List.filled_by(16 * each(2..20), i => 60 * (i + i / 2))
+  fast = Rhythm { name: "fast", period: 48m }
+  expect speed_borrowed(minutes, fast, s2).is_near(0.5, 1e-9)
+  expect Fit(measure(minutes, tide), [fast, s2]).fitted.map(one => one.rhythm) == [s2]
 }
 
 test "two readings fit only a steady flow" {

@@ -11,6 +11,10 @@ import ./rhythms { Period, Rhythm }
 // that it has in a long, even record of the same weight. Ten is the usual limit in regression.
 const max_variance_inflation = 10.0
 
+// A rhythm can't be told from another if it could take over half of that one's speed. The margin
+// keeps rounding error from deciding when it's exactly half.
+const max_share_borrowed = 0.5 + 1e-12
+
 type Matrix = List<List<F64>>
 
 // The normal equations for all the listed rhythms, so that any subset of them can be solved without
@@ -52,22 +56,55 @@ pub fn Equations.new(measured: Record, listed: [Rhythm]) -> Equations {
 
 // Fits some of the listed rhythms together. Returns none if the readings can't tell them apart.
 pub fn Equations.solve(self, chosen: [Rhythm]) -> Solution? {
-  var terms: List<Int> = [0]
-  for rhythm in chosen {
-    k = @listed.find(rhythm) else panic("only a listed rhythm is chosen")
-    terms.extend([2 * k + 1, 2 * k + 2])
-  }
-
-  inverse = try invert(terms.map(i => terms.map(j => @products[max(i, j)][min(i, j)])))
+  terms = @terms_of(chosen)
+  inverse = try @inverse_for(terms)
   if not is_well_determined(inverse, total_weight: @products[0][0]) { return none }
 
+  Solution(inverse, terms.map(term => @projections[term]))
+}
+
+// Whether a flow to and fro at the period of `other` could, at some phase, pass for `rhythm` when
+// that's fitted with only the steady flow. The readings must be enough to fit `rhythm`.
+pub fn Equations.could_mistake(self, rhythm: Rhythm, other: Rhythm) -> Bool {
+  terms = @terms_of([rhythm])
+  inverse = @inverse_for(terms) else panic("a rhythm that can be fitted can be fitted alone")
+
+  // This is a flow that goes round a circle at 1 m/s. Along each line it's a flow to and fro at a
+  // different phase, so the fastest speed that's fitted to it is the greatest that any phase gives.
+  cosine = @cosine_term(other)
+  circle = terms.map(term => vec2(@product(term, cosine), @product(term, cosine + 1)))
+  Solution(inverse, circle).ellipses[0].major() > max_share_borrowed
+}
+
+fn Equations.cosine_term(self, rhythm: Rhythm) -> Int {
+  k = @listed.find(rhythm) else panic("only a listed rhythm is chosen")
+  2 * k + 1
+}
+
+fn Equations.terms_of(self, chosen: [Rhythm]) -> List<Int> {
+  var terms: List<Int> = [0]
+  for rhythm in chosen {
+    cosine = @cosine_term(rhythm)
+    terms.extend([cosine, cosine + 1])
+  }
+
+  terms
+}
+
+fn Equations.product(self, i: Int, j: Int) -> F64 { @products[max(i, j)][min(i, j)] }
+
+fn Equations.inverse_for(self, terms: [Int]) -> Matrix? {
+  invert(terms.map(i => terms.map(j => @product(i, j))))
+}
+
+fn Solution.new(inverse: Matrix, projections: [Vector]) -> Solution {
   coefficients = inverse.map(row => {
     var sum = vec2(0.0, 0.0)
-    for j, term in terms { sum += @projections[term].scale(row[j]) }
+    for j, projection in projections { sum += projection.scale(row[j]) }
     sum
   })
 
-  ellipses = List.filled_by(chosen.size, k => {
+  ellipses = List.filled_by(projections.size / 2, k => {
     Ellipse { cosine: coefficients[2 * k + 1], sine: coefficients[2 * k + 2] }
   })
 

@@ -453,6 +453,21 @@ test "a kept rhythm that only a stray reading makes room for is too patchy" with
   })
 }
 
+test "a kept rhythm is mistaken only for another that's kept" with scenarios {
+  with_tool(() => {
+    var rows = "time,speed,direction\n"
+    for i in 0..=90 { rows.add("{Moment.epoch() + 8h * i},1.5,200\n") }
+    write_file("in", rows)
+    write_file("periods", "name,hours\nS2,12\nK1,23.93\n")
+    expect chart("--keep K1").contains(">K1 (23.93 h)<")
+    expect run_command("in periods --keep K1 --keep S2") == CommandResult {
+      exit_code: 1,
+      stderr: "tidal: can't keep S2: the readings are too far apart to follow it; "
+        + "can't keep K1: at the times of the readings, it can't be told from S2\n",
+    }
+  })
+}
+
 test "a rhythm that can't be kept comes after other mistakes, and before a refused yield"
     with scenarios {
   with_tool(() => {

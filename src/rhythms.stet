@@ -61,10 +61,11 @@ pub fn days_to_separate(a: Period, b: Period) -> F64? {
 }
 
 pub type Reason =
-  | too_slow           // It doesn't complete a cycle, so it looks like the steady flow.
-  | too_fast           // It has two readings or fewer in a cycle.
-  | too_close(Rhythm)  // It can't be told from this one, which is listed before it.
-  | hidden             // The times of the readings happen to confuse it with the rest of the flow.
+  | too_slow              // It doesn't complete a cycle, so it looks like the steady flow.
+  | too_fast              // It has two readings or fewer in a cycle.
+  | too_close(Rhythm)     // It can't be told from this one, which is listed before it.
+  | hidden                // The times of the readings confuse it with the rest of the flow.
+  | mistaken_for(Rhythm)  // They confuse it with this one, which is listed before it and dropped.
 
 pub data Dropped { rhythm: Rhythm, reason: Reason }
 pub data Choice { kept: List<Rhythm>, dropped: List<Dropped> }
@@ -92,7 +93,13 @@ pub spec fn is_apart_from_earlier(rhythm: Rhythm, listed: [Rhythm], length: Dura
 
 // Keeps each rhythm that can be told from all those before it. `can_fit` says whether the times of
 // the readings are enough for a set of rhythms, which the length alone can't if there are gaps.
-pub fn choose(listed: [Rhythm], sampling: Sampling, can_fit: fn([Rhythm]) -> Bool) -> Choice {
+// `could_mistake` says whether, at those times, one rhythm would take on the flow of a second.
+pub fn choose(
+  listed: [Rhythm],
+  sampling: Sampling,
+  can_fit: fn([Rhythm]) -> Bool,
+  could_mistake: fn(Rhythm, Rhythm) -> Bool,
+) -> Choice {
   claim are_separate(result.kept, sampling.length)
   claim are_separate(result.kept, sampling.length_without_strays)
   claim every rhythm in result.kept {
@@ -102,6 +109,21 @@ pub fn choose(listed: [Rhythm], sampling: Sampling, can_fit: fn([Rhythm]) -> Boo
   claim every rhythm in result.kept {
     is_apart_from_earlier(rhythm, listed, sampling.length)
       and is_apart_from_earlier(rhythm, listed, sampling.length_without_strays)
+  }
+
+  // Nothing that's kept could take on the flow of an earlier rhythm that's dropped.
+  claim every rhythm in result.kept {
+    any at in 0..listed.size {
+      listed[at] == rhythm and every earlier in listed[..at] {
+        result.kept.has(earlier) or not could_mistake(rhythm, earlier)
+      }
+    }
+  }
+
+  claim every drop in result.dropped {
+    if drop.reason is :mistaken_for(other) {
+      could_mistake(drop.rhythm, other) and any lost in result.dropped { lost.rhythm == other }
+    }
   }
 
   // No rhythm goes missing, and none is made up.
@@ -116,14 +138,21 @@ pub fn choose(listed: [Rhythm], sampling: Sampling, can_fit: fn([Rhythm]) -> Boo
   var kept = List<Rhythm>(), dropped = List<Dropped>()
   for at, rhythm in listed {
     invariant every one in kept { listed[..at].has(one) }
+    invariant every drop in dropped { listed[..at].has(drop.rhythm) }
+    invariant every one in listed[..at] {
+      kept.has(one) or any drop in dropped { drop.rhythm == one }
+    }
+
     invariant every drop in dropped { gave_way_to_earlier(drop, listed) }
 
     if objection(rhythm, listed[..at], kept, sampling) is some(reason) {
       dropped.push(Dropped { rhythm, reason })
-    } else if can_fit((copy kept) + [rhythm]) {
-      kept.push(rhythm)
-    } else {
+    } else if not can_fit((copy kept) + [rhythm]) {
       dropped.push(Dropped { rhythm, reason: :hidden })
+    } else if dropped.first_where(drop => could_mistake(rhythm, drop.rhythm)) is some(first) {
+      dropped.push(Dropped { rhythm, reason: :mistaken_for(first.rhythm) })
+    } else {
+      kept.push(rhythm)
     }
   }
 
@@ -153,20 +182,20 @@ pub spec fn can_follow(rhythm: Rhythm, length: Duration, step: Duration) -> Bool
   2 * step.micros() < rhythm.period.micros() <= length.micros()
 }
 
-// Whether the reason that the user is given is true. Only `can_fit` knows that of `:hidden`.
+// Whether the reason that the user is given is true, for those that go by the periods alone.
 pub spec fn is_fair(drop: Dropped, length: Duration, step: Duration) -> Bool {
   period = drop.rhythm.period
   match drop.reason {
     :too_slow => period > length
     :too_fast => period.micros() <= 2 * step.micros()
     :too_close(rival) => not gains_a_cycle(rival.period, period, length)
-    :hidden => true
+    :hidden | :mistaken_for(_) => true
   }
 }
 
-// Of two close rhythms, it's the later in the list that's dropped.
+// Of two rhythms that can't be told apart, it's the later in the list that's dropped.
 pub spec fn gave_way_to_earlier(drop: Dropped, listed: [Rhythm]) -> Bool {
-  :too_close(rival) = drop.reason else return true
+  (:too_close(rival) | :mistaken_for(rival)) = drop.reason else return true
   any at in 0..listed.size { listed[at] == drop.rhythm and listed[..at].has(rival) }
 }
 
@@ -179,6 +208,7 @@ pub fn explain(drop: Dropped) -> Text {
     :too_slow => "the record is shorter than one cycle, so it looks like the steady flow"
     :too_fast => "the readings are too far apart to follow it"
     :hidden => "the readings are too few or too patchy to tell it from the rest of the fit"
+    :mistaken_for(rival) => "at the times of the readings, it can't be told from {rival.name}"
     :too_close(rival) => {
       days = days_to_separate(drop.rhythm.period, rival.period)
         else return "it has the same period as {rival.name}"

@@ -3,7 +3,7 @@ fn even(length: Duration, step: Duration) -> Sampling {
 }
 
 fn names_kept(rows: Str, length: Duration) -> Text {
-  choice = choose(parse("name,hours\n{rows}"), even(length, 10m), _ => true)
+  choice = choose(parse("name,hours\n{rows}"), even(length, 10m), _ => true, (_, _) => false)
   choice.kept.map(rhythm => rhythm.name).join(" ")
 }
 
@@ -29,31 +29,34 @@ test "a dropped rhythm still pushes out a later one that's too close to it" {
   expect names_kept("A,12\nC,13\nB,12.5", 156h) == "A C"
 
   listed = parse("name,hours\nA,12\nB,12.5")
-  choice = choose(listed, even(156h, 10m), trial => not trial.has(listed[0]))
+  choice = choose(listed, even(156h, 10m), trial => not trial.has(listed[0]), (_, _) => false)
   expect choice.dropped.map(drop => drop.reason) == [:hidden, :too_close(listed[0])]
 }
 
 test "a rhythm needs a whole cycle, and more than two readings in each" {
   listed = parse("name,hours\nslowest kept,100\nslow,100.1\nfast,2\nfastest kept,2.1")
-  choice = choose(listed, even(100h, 1h), _ => true)
+  choice = choose(listed, even(100h, 1h), _ => true, (_, _) => false)
   expect choice.kept == [listed[0], listed[3]]
   expect choice.dropped.map(drop => drop.reason) == [:too_slow, :too_fast]
 }
 
 type Hours = Int where 1 <= it <= 30
 
-// Each rhythm comes with whether the limit on noise refuses it.
+type Look = Int where 0 <= it <= 2
+
+// Each rhythm comes with whether the limit on noise refuses it, and with its look. It could be
+// mistaken for any rhythm whose look is no greater.
 test "each rhythm is dropped for the first reason that holds, and is otherwise kept" (
-  drawn: List<(Hours, Bool)>,
+  drawn: List<(Hours, Bool, Look)>,
   counted: Hours,
   stray: Hours?,
 ) {
   listed = List.filled_by(drawn.size, i => Rhythm { name: "R{i}", period: 1h * drawn[i].0 })
   whole = counted + (stray else 0)
   var kept = List<Int>(), noisy = List<Rhythm>(), dropped = List<Dropped>()
-  for at, (hours, is_noisy) in drawn {
+  for at, (hours, is_noisy, look) in drawn {
     var close = List<Int>(), is_patchy = is_noisy or hours > counted
-    for i, (other, _) in drawn[..at] {
+    for i, (other, _, _) in drawn[..at] {
       if whole * (hours - other).abs() < hours * other { close.push(i) }
       if counted * (hours - other).abs() < hours * other { is_patchy = true }
     }
@@ -63,6 +66,10 @@ test "each rhythm is dropped for the first reason that holds, and is otherwise k
     if hours <= 4 { reasons.push(:too_fast) }
     for i in close.filter(one => kept.has(one)) + close { reasons.push(:too_close(listed[i])) }
     if is_patchy { reasons.push(:hidden) }
+    for i in 0..at {
+      if not kept.has(i) and drawn[i].2 <= look { reasons.push(:mistaken_for(listed[i])) }
+    }
+
     if is_noisy { noisy.push(listed[at]) }
 
     match reasons.first() {
@@ -72,8 +79,14 @@ test "each rhythm is dropped for the first reason that holds, and is otherwise k
   }
 
   sampling = Sampling { length: 1h * whole, length_without_strays: 1h * counted, step: 2h }
-  expect choose(listed, sampling, trial => not trial.any(one => noisy.has(one)))
-    == Choice { kept: kept.map(i => listed[i]), dropped }
+  looks = Map.of_pairs(List.filled_by(drawn.size, i => (listed[i].name, drawn[i].2)))
+  choice = choose(
+    listed,
+    sampling,
+    trial => not trial.any(one => noisy.has(one)),
+    (rhythm, other) => looks[other.name] <= looks[rhythm.name],
+  )
+  expect choice == Choice { kept: kept.map(i => listed[i]), dropped }
 }
 
 test "a list with a mistake is refused" {

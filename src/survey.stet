@@ -2,6 +2,7 @@
 import ./bearing { Bearing }
 import ./fit { Fit }
 import ./forecast { Forecast, Plan }
+import ./least_squares { Equations }
 import ./record { Record, Speed }
 import ./rhythms { Dropped, Rhythm }
 import ./streams { Streams, flood_side }
@@ -39,6 +40,10 @@ pub fn Survey.new(take measured: Record, listed: [Rhythm], settings: Settings) -
   claim if succeeds { result.fit.is_supported_by(old measured) }
   spec ranked = rhythms.ranked(listed, settings.keep)
   claim if succeeds { result.fit.borrows_from_no_earlier(old measured, ranked) }
+  claim if succeeds {
+    result.fit.mistakes_no_earlier(Equations(old measured, ranked), ranked)
+  }
+
   claim if succeeds { result.fit.accounts_for(listed) }
   claim if succeeds { result.fit.has_true_reasons(old measured, ranked) }
   claim if succeeds {

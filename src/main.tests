@@ -217,6 +217,30 @@ test "a bad reading stops the run, and leaves an earlier chart alone" with scena
   })
 }
 
+test "a reading of 9 m/s is allowed, and the first that's faster stops the run" with scenarios {
+  with_tool(() => {
+    fastest = "{readings}\n2026-03-02 01:00,9,60\n"
+    write_file("in", fastest)
+    expect chart().contains("peak 9.00 m/s")
+
+    spike = each("9.01", "9.99", "32.767")
+    write_file("in", "{fastest}2026-03-02 02:00,{spike},0\n2026-03-02 03:00,32.767,0\n")
+    expect run_command("in periods -o chart.svg") == CommandResult {
+      exit_code: 1,
+      stderr: "tidal: in: line 14: the speed must be from 0 to 9 metres a second\n",
+    }
+
+    expect read_file("chart.svg") is none
+  })
+}
+
+test "slack water may be up to 50 m/s, though no reading is" with scenarios {
+  with_tool(() => {
+    expect readings_drawn(chart("--slack 50")) == [0, 0, 11]
+    expect run_command("in periods --slack 50.001").exit_code == 2
+  })
+}
+
 test "a time with an offset may lack its seconds" with scenarios {
   with_tool(() => {
     rows = """

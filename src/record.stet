@@ -3,17 +3,21 @@ import time
 import ./bearing { Bearing, Vector }
 import ./sheet { Invalid }
 
-// The fastest tides run at about 10 m/s. This limit is only meant to catch a logger's code for a
-// missing value, such as 99 or 9999, whose cube would decide the turbine's heading by itself.
+// The limit for a power curve or an option.
 const max_speed = 50.0
+
+// A faster reading is taken to be a spike or a logger's code for a missing value, such as 9.99 or
+// 32.767, whose cube could decide the turbine's heading by itself.
+const max_reading_speed = 9.0
 
 // A gap counts toward a record's length if it's at most this many times as long as the time that
 // the readings cover on each side of it.
 const max_gap_ratio = 5
 
 pub type Speed = F64 where 0.0 <= it <= max_speed
+pub type ReadingSpeed = F64 where 0.0 <= it <= max_reading_speed
 
-pub data Reading { time: Moment, speed: Speed, toward: Bearing }
+pub data Reading { time: Moment, speed: ReadingSpeed, toward: Bearing }
 
 pub fn Reading.velocity(self) -> Vector { @toward.unit().scale(@speed) }
 

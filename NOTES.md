@@ -26,8 +26,7 @@ None.
 
 ## Other rules
 - Columns are found by name in any order or case, and other columns are ignored.
-- A row with a blank or impossible value stops the run. A speed above 50 m/s counts as impossible, to
-  catch codes such as 99 and 9999.
+- A row with a blank or impossible value stops the run. `--slack` may be from 0 to 50 m/s.
 - Readings may come in any order. There must be at least two, and no two at the same time.
 - A time without seconds is accepted just when it would be with `:00`, and means the same. A fraction
   of a minute, such as 14:30.5, is refused.

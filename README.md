@@ -14,7 +14,8 @@ that it had to drop, and says why. Given a real turbine's power curve, it also p
 That charts a made-up month, which is too short to tell K2 from S2, or P1 from K1.
 
 Both inputs are CSV, and must be UTF-8. In the readings, speeds are in m/s, and directions are in
-degrees clockwise from north. A time may lack its seconds, and one with no offset is UTC:
+degrees clockwise from north. A reading above 9 m/s is impossible, and stops the run with its line.
+A time may lack its seconds, and one with no offset is UTC:
 
     time,speed,direction
     2026-03-01T00:00:00Z,1.82,61.5
@@ -192,9 +193,10 @@ cover an input that's moved there in between.
 
 ## What's checked as it runs
 
-Every speed that's read is from 0 to 50 m/s, every period is positive, and no heading's energy or yield
-is negative or NaN. A year has one power for each of its steps, and none is NaN. The limits in
-package.stet let the program write no file but the one that `-o` names.
+Every reading's speed is from 0 to 9 m/s, any other speed that's read is from 0 to 50, every period is
+positive, and no heading's energy or yield is negative or NaN. A year has one power for each of its
+steps, and none is NaN. The limits in package.stet let the program write no file but the one that
+`-o` names.
 
 ## What's only tested
 

@@ -111,8 +111,9 @@ test "a river has no ebb, and a pond has no heading" with scenarios {
   })
 }
 
-test "any readings give a finite chart that shows them all" (flows: List<(Speed, Bearing)>)
-    with scenarios {
+test "any readings give a finite chart that shows them all" (
+  flows: List<(record.ReadingSpeed, Bearing)>,
+) with scenarios {
   with_tool(() => {
     var rows = "time,speed,direction\n"
     for hour in 0..flows.size + 14 {
@@ -210,7 +211,7 @@ test "a bad reading stops the run, and leaves an earlier chart alone" with scena
     write_file("in", "{readings}\n2026-03-02 01:00,50.001,60\n")
     expect run_command("in periods -o chart.svg") == CommandResult {
       exit_code: 1,
-      stderr: "tidal: in: line 13: the speed must be from 0 to 50 metres a second\n",
+      stderr: "tidal: in: line 13: the speed must be from 0 to 9 metres a second\n",
     }
 
     expect read_file("chart.svg") == "earlier"

@@ -212,11 +212,11 @@ fn parse_without_seconds(text: Str) -> Moment? {
   time.parse("{up_to_minute}:00{offset}")
 }
 
-fn parse_speed(text: Str) -> Speed? { Speed.of(try text.to_float()) }
+pub fn read_speed(cell: Str, line: Int, most: Speed = max_speed) -> Speed {
+  claim if succeeds { result <= most }
 
-pub fn read_speed(cell: Str, line: Int) -> Speed {
-  parse_speed(cell)
-    else fail Invalid.at(line, "the speed must be from 0 to {max_speed} metres a second")
+  if cell.to_float() is some(speed) and 0.0 <= speed <= most { return speed }
+  fail Invalid.at(line, "the speed must be from 0 to {most} metres a second")
 }
 
 pub fn parse(text: Str, convention: Convention) -> Record {
@@ -224,7 +224,7 @@ pub fn parse(text: Str, convention: Convention) -> Record {
   sheet.each_row(text, ["time", "speed", "direction"], (line, cells) => {
     taken = parse_time(cells[0])
       else fail Invalid.at(line, "the time must look like 2026-03-01T14:30:00Z")
-    speed = read_speed(cells[1], line)
+    speed = read_speed(cells[1], line, most: max_reading_speed)
     direction = Bearing.read(cells[2])
       else fail Invalid.at(line, "the direction must be from 0 to 360 degrees")
     readings.push(Reading { time: taken, speed, toward: convention.destination(direction) })

@@ -14,12 +14,12 @@ test "columns are found by name, and readings are put in order of time" {
 }
 
 test "every row becomes one reading, with its own speed and bearing" (
-  flows: List<(Speed, Bearing)>,
+  flows: List<(ReadingSpeed, Bearing)>,
   convention: Convention,
   seed: u8,
 ) {
   var expected = List<Reading>(), rows = List<Text>()
-  for i, (speed, toward) in flows + [(0.0, bearing.north), (50.0, bearing.north)] {
+  for i, (speed, toward) in flows + [(0.0, bearing.north), (9.0, bearing.north)] {
     taken = Moment.epoch() + 250ms * (i * i)
     tenths = (toward.tenths + if convention is :from { 1800 } else { 0 }) % 3600
     expected.push(Reading { time: taken, speed, toward })
@@ -76,7 +76,7 @@ test "a missing or impossible value is refused, and not skipped" {
   }
 
   expect parse("{first_rows}2026-03-01 00:10,{bad},70", :toward) fails Invalid {
-    message: "line 3: the speed must be from 0 to 50 metres a second",
+    message: "line 3: the speed must be from 0 to 9 metres a second",
   }
 
   expect parse("{first_rows}2026-03-01 00:10,1,{bad}", :toward) fails Invalid {

@@ -1,5 +1,5 @@
 // These tests read the compass as a user would, by its rim and the speed that's written there.
-import ../record { Speed }
+import ../record { ReadingSpeed }
 import ../rhythms
 import ../samples
 import ./reader { Drawing, degrees_apart, degrees_on_page, leading_number }
@@ -41,7 +41,7 @@ test "the dial has north at the top, and runs clockwise" {
 }
 
 test "each ring is labelled with its speed, and the rim is just beyond the fastest reading" {
-  (fastest, rim_speed) = each((0.025, 0.03), (0.24, 0.25), (1.1, 1.2), (2.0, 2.5), (50.0, 60.0))
+  (fastest, rim_speed) = each((0.025, 0.03), (0.24, 0.25), (1.1, 1.2), (2.0, 2.5), (9.0, 10.0))
   plot = Plot(hourly_site([(fastest, 60.0)]))
   expect plot.rim_speed == rim_speed
 
@@ -84,7 +84,7 @@ test "each reading's dot lies where its water is going, all round the compass" {
   expect_cloud_shows(hourly_site(flows + [(2.0, 60.0), (2.0, 60.0)]))
 }
 
-test "any reading's dot lies where its water is going" (flows: List<(Speed, Bearing)>) {
+test "any reading's dot lies where its water is going" (flows: List<(ReadingSpeed, Bearing)>) {
   expect_cloud_shows(hourly_site(flows.map(flow => (F64(flow.0), F64(flow.1.tenths) / 10.0))))
 }
 

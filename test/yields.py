@@ -106,3 +106,13 @@ for rows, days in [(visits, "7.50"), (bursts, "0.00")]:
         f"the record has {days} days in unbroken stretches of at least 12 hours, "
         "and a yield needs 15 days",
     )
+
+# The meter sticks for 6 hours on 10 March, and then for the last three days.
+rows = [
+    (time, "0", "0") if 108 <= i <= 111 or i >= 324 else (time, speed, to)
+    for i, (time, speed, to) in enumerate(site[:4321:12])
+]
+expect_refusal(
+    run(rows),
+    "the meter read zero for 6 hours or more from 2026-03-10T00:00:00Z, so it may have stopped",
+)

@@ -41,6 +41,19 @@ spec fn is_unbroken(readings: [Reading], first: Int, last: Int) -> Bool {
     and every i in first..last { readings[i + 1].time - readings[i].time <= 4h }
 }
 
+// The meter read zero from `first` to `last`, for an unbroken 6 hours or more.
+spec fn is_stall(readings: [Reading], first: Int, last: Int) -> Bool {
+  is_unbroken(readings, first, last)
+    and readings[last].time - readings[first].time >= 6h
+    and every i in first..last + 1 { readings[i].speed == 0.0 }
+}
+
+pub spec fn never_stalls(readings: [Reading]) -> Bool {
+  every last in 0..readings.size {
+    every first in 0..last { not is_stall(readings, first, last) }
+  }
+}
+
 // The step after reading `at` is part of an unbroken 12 hours or more.
 spec fn is_watched(readings: [Reading], at: Int) -> Bool {
   any first in 0..at + 1 {

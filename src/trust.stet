@@ -1,7 +1,7 @@
 // Whether a record and its fit are good enough to predict a year from.
 import ./fit { Fit }
 import ./record { Record }
-import ./stretches { micros_watched }
+import ./stretches { micros_watched, never_stalls }
 
 const day = 24h
 const least_days = 15
@@ -21,6 +21,7 @@ pub spec fn is_enough(measured: Record, found: Fit) -> Bool {
   measured.length_without_strays() >= 360h
     and measured.usual_step() <= 4h
     and micros_watched(measured.readings) >= 360h.micros()
+    and never_stalls(measured.readings)
     and found.share_explained(measured) >= 0.8
 }
 

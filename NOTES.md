@@ -23,6 +23,7 @@ None.
 11. I never get a yield from readings that are usually over 4 hours apart.
 12. I never get a yield from under 15 days of stretches that last at least 12 hours, where a stretch
     ends wherever two neighbouring readings are over 4 hours apart.
+13. I never get a yield from a meter that read zero for 6 hours, within any one stretch.
 
 ## Other rules
 - Columns are found by name in any order or case, and other columns are ignored.
@@ -78,7 +79,7 @@ None.
 - Only the first of these is reported: a mistake in a file, a `--keep` that isn't listed, a `--flood`
   across the tide, kept rhythms that can't be fitted, and a refused yield.
 - A yield is refused for the first that holds of a record under 15 days, a median over 4 hours,
-  stretches under 15 days, and a fit under 80%.
+  stretches under 15 days, 6 hours of zeros, and a fit under 80%.
 - A refusal never rounds its figure to the one that's needed: 79.99% is given as 79.9%, and 4 hours
   and a second as 4.01 hours.
 - A lull isn't broken by the end of a month, and those at the year's two ends aren't joined.

@@ -112,6 +112,8 @@ from its first reading to its last, and is long if that's at least 12 hours. A y
   count toward that length.
 - The median time between readings is over 4 hours.
 - The long stretches add up to under 15 days.
+- Consecutive readings within any one stretch all have a speed of exactly 0, and span at least
+  6 hours. The message gives the UTC time at which the earliest such spell began.
 - The fit explains under 80%.
 
 If the record or its long stretches come to under 28 days, the yield has a warning that it's rough.
@@ -179,9 +181,10 @@ Finding the tide's axis and those two bearings is only tested.
 - Each of the year's ten-minute steps counts in exactly one month, which has 144 for each of its
   days, at a power from zero to the curve's greatest.
 - A yield is given just when the record and its long stretches each come to at least 15 days, the
-  median time between readings is 4 hours or less, and the fit explains at least 80%, unless `--keep`
-  or `--flood` has stopped the run. It's marked as rough just when the record or its long stretches
-  come to under 28 days. The record's length leaves out the gaps to stray readings.
+  median time between readings is 4 hours or less, no stretch has 6 hours of zeros, and the fit
+  explains at least 80%, unless `--keep` or `--flood` has stopped the run. It's marked as rough just
+  when the record or its long stretches come to under 28 days. The record's length leaves out the
+  gaps to stray readings.
 
 Working out the figures in these rules is only tested: each heading's energy, each step's time,
 current and power, the yield that they add up to, and the share that the fit explains.

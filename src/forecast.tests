@@ -32,8 +32,12 @@ test "in a tie, on a flat top or between two peaks, the first axis clockwise fro
   expect made.yields.at(Bearing.from_degrees(130.0)) == made.production.total()
 }
 
-test "water that's still, too slow or too fast gives no heading" {
-  made = in_river(each(0.0, 1.0, 2.001), "1,0\n2,100")
+test "a record that's all zeros gives no yield" {
+  expect in_river(0.0, "1,0\n2,100") fails trust.Refusal.stalled(began) and began == Moment.epoch()
+}
+
+test "water that's all but still, too slow or too fast gives no heading" {
+  made = in_river(each(0.001, 1.0, 2.001), "1,0\n2,100")
   expect made.heading is none and made.production.longest_lull_minutes() == 525_600
 }
 

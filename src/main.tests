@@ -368,6 +368,18 @@ test "a refused yield prints nothing, and leaves an earlier chart alone" with sc
   })
 }
 
+test "a meter that only reads zero gets a chart, but no yield" with scenarios {
+  with_river(28, () => {
+    write_file("in", (read_file("in") else panic("the river was written")).replace(",1.5,", ",0,"))
+    expect chart().contains("the water never moves")
+    expect run_command("in periods {for_2027}") == CommandResult {
+      exit_code: 1,
+      stderr: "tidal: the meter read zero for 6 hours or more from 1970-01-01T00:00:00Z, "
+        + "so it may have stopped\n",
+    }
+  })
+}
+
 const river_report = """
   heading: 020.0
   yield: 438.0 MWh

@@ -6,6 +6,9 @@ const longest_step = 4h
 // A shorter stretch misses part of the tide's cycle.
 pub const least_hours = 12
 
+// No slack water lasts this long, so the meter must have stopped turning.
+pub const stall_hours = 6
+
 fn ends_stretch(readings: [Reading], at: Int) -> Bool {
   at == readings.size - 1 or readings[at + 1].time - readings[at].time > longest_step
 }
@@ -33,6 +36,46 @@ pub fn time_watched(measured: Record) -> Duration {
   }
 
   total
+}
+
+// Returns when the meter first began to read zero for `stall_hours` or more, within one stretch.
+pub fn first_stall(measured: Record) -> Moment? {
+  spec all = measured.readings
+  claim (result is none) == never_stalls(all)
+  claim if result is some(began) {
+    any last in 0..all.size {
+      any first in 0..last { is_stall(all, first, last) and all[first].time == began }
+    }
+  }
+
+  claim if result is some(began) {
+    every last in 0..all.size {
+      every first in 0..last {
+        if is_stall(all, first, last) { began <= all[first].time }
+      }
+    }
+  }
+
+  readings = measured.readings
+  var first = 0
+  for last, reading in readings {
+    invariant 0 <= first <= last
+    invariant first == 0 or readings[first - 1].speed != 0.0 or ends_stretch(readings, first - 1)
+    invariant every i in first..last { readings[i].speed == 0.0 and not ends_stretch(readings, i) }
+    invariant every j in 0..last {
+      every i in 0..j { not is_stall(readings, i, j) }
+    }
+
+    began = readings[first].time
+    if reading.speed == 0.0 and reading.time - began >= 1h * stall_hours {
+      prove is_stall(readings, first, last)
+      return began
+    }
+
+    if reading.speed != 0.0 or ends_stretch(readings, last) { first = last + 1 }
+  }
+
+  none
 }
 
 // No two neighbours from `first` to `last` are over 4 hours apart.

@@ -1,4 +1,5 @@
 // Whether a record and its fit are good enough to predict a year from.
+import time
 import ./fit { Fit }
 import ./record { Record }
 import ./stretches { micros_watched, never_stalls }
@@ -15,6 +16,7 @@ pub type Refusal =
   | too_short(length: Duration, has_strays: Bool)
   | too_sparse(step: Duration)
   | too_patchy(watched: Duration)
+  | stalled(began: Moment)
   | poor_fit(explained: F64)
 
 pub spec fn is_enough(measured: Record, found: Fit) -> Bool {
@@ -41,6 +43,8 @@ pub fn Trust.new(measured: Record, found: Fit) -> Trust {
 
   watched = stretches.time_watched(measured)
   if watched < day * least_days { fail Refusal.too_patchy(watched) }
+
+  if stretches.first_stall(measured) is some(began) { fail Refusal.stalled(began) }
 
   explained = found.share_explained(measured)
   if not (explained >= least_explained) { fail Refusal.poor_fit(explained) }  // NaN is refused too.
@@ -70,6 +74,8 @@ pub fn Refusal.message(self) -> Text {
     }
     :too_patchy(watched) => "the record has {too_few_days(watched)} days in unbroken stretches "
       + "of at least {stretches.least_hours} hours, and a yield needs {least_days} days"
+    :stalled(began) => "the meter read zero for {stretches.stall_hours} hours or more "
+      + "from {time.Timestamp.of(began)}, so it may have stopped"
     :poor_fit(explained) => {
       needed = 100.0 * least_explained
       percent = (100.0 * explained).clamp(0.0, needed - 0.1).to_fixed(1)

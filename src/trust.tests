@@ -3,8 +3,10 @@ import ./samples { half_hours, measure }
 
 // Judges a steady 1 m/s, with a swing that the fit misses. It explains 1 / (1 + swing²).
 fn verdict(minutes: [Int], swing: F64 = 0.0) -> Text {
-  measured =
-    measure(minutes, hours => vec2(1.0 + if hours % 1.0 == 0.0 { swing } else { -swing }, 0.0))
+  judge(measure(minutes, hours => vec2(1.0 + if hours % 1.0 == 0.0 { swing } else { -swing }, 0.0)))
+}
+
+fn judge(measured: Record) -> Text {
   trusted = Trust(measured, Fit(measured, [])) catch refusal { return refusal.message() }
   trusted.warning() else "trusted"
 }
@@ -83,6 +85,47 @@ test "sparse readings are refused after a short record, and before a poor fit" {
 
 test "a patchy record is refused before a poor fit" {
   expect verdict(half_hours(0, 6) + half_hours(10, 16), 1.0) == too_patchy("11.96")
+}
+
+// Judges a month of 1 m/s that runs up to 1970, and then these minutes and speeds.
+fn verdict_after_month(flows: [(Int, F64)]) -> Text {
+  month = half_hours(-30, 0).map(minute => (minute, 1.0))
+  judge(Record((month + flows).map(((minute, speed)) => samples.reading(minute, speed, 70.0))))
+}
+
+fn zeros(minutes: [Int]) -> List<(Int, F64)> { minutes.map(minute => (minute, 0.0)) }
+
+fn stalled(began: Str) -> Text {
+  "the meter read zero for 6 hours or more from {began}, so it may have stopped"
+}
+
+test "zeros are refused if they span 6 hours within one stretch, however short that is" {
+  (flows, began) = each(
+    (zeros([0, 240, 360]), "1970-01-01T00:00:00Z"),
+    ([(0, -0.0), (180, 0.0), (360, -0.0)], "1970-01-01T00:00:00Z"),
+    (zeros([0, 600, 780, 960]), "1970-01-01T10:00:00Z"),
+  )
+  expect verdict_after_month(flows) == stalled(began)
+}
+
+test "zeros are allowed if they're shorter, or broken by a gap or by any flow" {
+  flows = each(
+    zeros([0, 240, 359]) + [(400, 1.0)],
+    zeros([0, 241, 360]),
+    zeros([0, 120]) + [(180, 0.001)] + zeros([240, 360]),
+  )
+  expect verdict_after_month(flows) == "trusted"
+}
+
+test "the earliest spell of zeros is named, and not the longest" {
+  flows = zeros([0]) + [(30, 1.0)] + zeros([60, 240, 420]) + [(450, 1.0)] + zeros(half_hours(1, 3))
+  expect verdict_after_month(flows) == stalled("1970-01-01T01:00:00Z")
+}
+
+test "zeros are refused after patchy stretches, and before a poor fit" {
+  visits = half_hours(0, 6) + half_hours(10, 16)
+  expect judge(measure(visits, _ => vec2(0.0, 0.0))) == too_patchy("11.96")
+  expect verdict_after_month(zeros(half_hours(0, 30))) == stalled("1970-01-01T00:00:00Z")
 }
 
 test "a fit is refused under 80%, before rounding" {

@@ -269,6 +269,29 @@ test "a time without seconds is still refused if it's repeated or impossible" wi
   })
 }
 
+test "unused columns may share a name, but a needed one that's there twice is named"
+    with scenarios {
+  with_tool(() => {
+    write_file("in", "time,speed,direction\n2026-03-01 00:00,1,60\n2026-03-01 01:00,2,240\n")
+    expected = chart()
+    rows = [
+      "time,speed,flag,direction,flag",
+      "2026-03-01 00:00,1,ok,60,ok",
+      "2026-03-01 01:00,2,ok,240,ok",
+    ]
+    write_file("in", rows.join("\n"))
+    expect run_command("in periods") == CommandResult { stdout: expected }
+
+    write_file("in", "{rows[0]},speed\n{rows[1]},1.1\n{rows[2]},2.1\n")
+    expect run_command("in periods -o chart.svg") == CommandResult {
+      exit_code: 1,
+      stderr: "tidal: in: the first row names the column \"speed\" more than once\n",
+    }
+
+    expect read_file("chart.svg") is none
+  })
+}
+
 test "each kind of failure has its message and exit code" with scenarios {
   with_tool(() => {
     write_file("bad", "name,hours\nM2,soon\n")

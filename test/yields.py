@@ -26,6 +26,10 @@ def run(rows, options=usual, names=hours, curve=sample_curve, more_periods=()):
     periods = ["name,hours", *(f"{n},{hours[n]}" for n in names), *more_periods]
     Path("periods.csv").write_text("\n".join(periods))
     Path("turbine.csv").write_text(curve)
+    return run_on_files(options)
+
+
+def run_on_files(options):
     args = f"readings.csv periods.csv --turbine turbine.csv --report {options}".split()
     done = subprocess.run([os.environ["PROGRAM"], *args], capture_output=True, text=True)
     return done.returncode, done.stdout, done.stderr
@@ -116,3 +120,18 @@ expect_refusal(
     run(rows),
     "the meter read zero for 6 hours or more from 2026-03-10T00:00:00Z, so it may have stopped",
 )
+
+# Unused columns share a name in all three files. The stretches come to just 15 days, without one
+# of 10 hours, and the zeros on either side of a gap aren't one spell.
+read_at = [*range(0, 181, 2), *range(288, 301, 4), *range(408, 419, 2), *range(552, 721, 2)]
+text = "time,speed,flag,direction,flag\n"
+for hour in read_at:
+    time, speed, to = site[6 * hour]
+    text += f"{time},0,ok,0,ok\n" if 178 <= hour <= 292 else f"{time},{speed},ok,{to},ok\n"
+Path("readings.csv").write_text(text)
+for name in ["periods.csv", "turbine.csv"]:
+    header, *lines = (examples / name).read_text().splitlines()
+    Path(name).write_text(f"{header},note,Note\n" + "".join(f"{line},a,b\n" for line in lines))
+result = run_on_files("--year 2027")
+months = "24.4 21.7 23.1 21.9 22.5 22.3 24.2 25.1 23.7 24.7 23.0 23.2"
+expect_report(result, "058.5 279.9 32.0% 70.7% 890 98.9%", "K2, P1", months, is_rough=True)

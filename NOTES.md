@@ -24,9 +24,11 @@ None.
 12. I never get a yield from under 15 days of stretches that last at least 12 hours, where a stretch
     ends wherever two neighbouring readings are over 4 hours apart.
 13. I never get a yield from a meter that read zero for 6 hours, within any one stretch.
+14. An unused column never changes an answer.
 
 ## Other rules
-- Columns are found by name in any order or case, and other columns are ignored.
+- Each row must have as many cells as the header, unused ones included, so that a decimal comma
+  can't be misread.
 - A row with a blank or impossible value stops the run. `--slack` may be from 0 to 50 m/s.
 - Readings may come in any order. There must be at least two, and no two at the same time.
 - A time without seconds is accepted just when it would be with `:00`, and means the same. A fraction

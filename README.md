@@ -22,6 +22,9 @@ A time may lack its seconds, and one with no offset is UTC:
     2026-03-01 00:10,1.95,63
     2026-03-01T01:20+01:00,2.04,64
 
+In every file, columns are found by name in any order or case. Unused ones are ignored, whatever their
+names, but a needed one that appears twice is refused.
+
 List the most important periods first, or name them with `--keep`. A rhythm is dropped if it's too
 close to any that's listed before it, even one that was itself dropped:
 
@@ -219,7 +222,8 @@ steps, and none is NaN. The limits in package.stet let the program write no file
 - Each stream's bearing, on worked examples and against a plain weighted sum.
 - The year's and each month's yield, against a plain model, and the report's other figures and the
   share that the fit explains, on worked examples.
-- Reading the files, including that every row becomes one reading.
+- Reading the files, including that every row becomes one reading, and that unused columns change
+  nothing.
 - The drawing. Tests read the SVG back by its own scales: each reading's dot, each ellipse and the way
   that it turns, the arrows, the shaded angle, the turbine's axis, the curve of energy or yield,
   the months' bars and the printed figures. Every rhythm is named, and labels are anchored on the

@@ -25,3 +25,15 @@ test "unused columns never change what's read, whatever their names, places and 
 
   expect rows_of(rows.map(row => row.join(",")).join("\n")) == [(2, ["0.7", "4"]), (3, ["1", "12"])]
 }
+
+test "a needed column that's there twice is refused and named, however it's written" {
+  (header, column) = each(("speed,kw, Speed", "speed"), ("KW,x,speed,x,kw", "kw"), ("kw,kw", "kw"))
+  expect rows_of(header) fails Invalid { message }
+    and message == "the first row names the column \"{column}\" more than once"
+}
+
+test "a row with too few or too many cells is refused, even if it has all the needed ones" {
+  expect rows_of("speed,kw,x,x\n1,2,a,b\n{each("1,2,a", "1,5,2,a,b")}") fails Invalid {
+    message: "a row has a different number of cells than the header, on line 3",
+  }
+}

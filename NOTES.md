@@ -73,8 +73,8 @@ None.
   1,025 kg/m³.
 - For energy, a reading stands for half of the time to each neighbour. The rest of a gap isn't
   filled in, and the chart then says how many of the record's days the energy is for.
-- The turbine's heading is given by its end on the flood's side. In an exact tie, the axis that
-  comes first clockwise from north wins. Still water has no heading.
+- The turbine's heading is given by its end on the flood's side. In a tie, the axis that comes
+  first clockwise from north wins, unless rounding has broken it. Still water has no heading.
 - The chart is never saved over an input, including the power curve.
 - A predicted speed is rounded to nine decimal places before it meets the curve, so a steady flow at
   just a row's speed gets that row's power.

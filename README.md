@@ -59,8 +59,8 @@ tide. This fits M2, and drops N2 in its place:
 
 In deciding what's dropped and why, kept rhythms count as listed before all the others. The cards
 and the dropped rhythms still come in the file's order. A name must match a listed one exactly, case
-included. If a kept rhythm is too slow, too fast or too patchy for the record, or too close to
-another that's kept, there's no chart or report, and the message says why.
+included. If a kept rhythm is too slow, too fast or too patchy for the record, or can't be told
+from another that's kept, there's no chart or report, and the message says why.
 
 ## A year's yield
 
@@ -132,6 +132,19 @@ its limit on noise, in the tide's axis and whether there's a tide, and in each s
 counts and percentages of readings, the dots, the peaks, the median step and the record's length
 aren't weighted. The energy goes by the same times, without the doubling.
 
+## Limits
+
+The program gives no warning of these:
+
+- Many visits at the same point of the fortnight can still give a poor yield. Their stretches may add
+  up to enough days, and yet hold only spring tides, or only neaps.
+- A rhythm can take on the flow of a dropped one that's listed later, since it's only checked against
+  earlier ones. A kept rhythm counts as listed first.
+- Smaller spikes, of 9 m/s or less, must be removed by hand. Energy goes with the cube of the speed,
+  so a few of them can turn the heading.
+- A strong steady flow helps a poor fit reach 80%, since it counts as explained.
+- Rounding may decide between headings that would tie exactly.
+
 ## What's proved
 
 These hold of the figures that the chart and the report are made from. Reading the files and the
@@ -146,15 +159,16 @@ list otherwise stays in the file's order.
   A fitted rhythm also drifts that far from every one that's listed before it, fitted or not.
 - A fitted rhythm completes a cycle in the record, and its period is more than twice the median time
   between readings.
-- No rhythm is fitted without passing the 0.5 m/s check against each earlier one that was dropped.
-  Working out that speed is only tested.
+- No rhythm is fitted without being checked against each earlier one that was dropped. The check
+  itself, of whether it could take over 0.5 m/s of that one's flow, is only tested.
 - Every listed rhythm is either fitted or dropped. One that's dropped as too slow or too fast really
   is. One that's dropped as too close really is too close to the one named, which is listed earlier.
 - Every rhythm that `--keep` names is fitted, or else the run is refused. `--keep` causes a refusal
   only if a name isn't listed, or its rhythm is dropped even with the kept ones first.
 
-That the readings really are too few or too patchy for a rhythm that's dropped so is only tested.
-So it isn't proved that a rhythm is fitted whenever it could be, even a kept one.
+The other two reasons, that the readings are too few or too patchy or that they confuse a rhythm with
+a dropped one, are only tested. So it isn't proved that a rhythm is fitted whenever it could be, even
+a kept one.
 
 ### The record
 
@@ -179,7 +193,8 @@ Finding the tide's axis and those two bearings is only tested.
 
 - No heading, to a tenth of a degree, has more energy than the one that's chosen, or with `--turbine`,
   a greater yield. One is chosen unless there's nothing to capture. It's given by its end on the
-  flood's side, and a tie goes to the first axis clockwise from north.
+  flood's side, and a tie in the figures as they're worked out goes to the first axis clockwise from
+  north.
 - The yield that's given is the chosen heading's.
 - Each of the year's ten-minute steps counts in exactly one month, which has 144 for each of its
   days, at a power from zero to the curve's greatest.
@@ -215,8 +230,8 @@ steps, and none is NaN. The limits in package.stet let the program write no file
 - Which reason a dropped rhythm is given, and which rhythm it names, if there are several.
 - That `--keep` is like moving its rhythms to the top of the file, but for the order that's shown.
 - Which refusal comes first, and its words.
-- That an outage, bursts or readings only by day don't make a record too short, if the readings on
-  each side of a gap cover at least a fifth of its length.
+- That an outage, bursts or readings only by day don't make a record too short to fit a rhythm, if the
+  readings on each side of a gap cover at least a fifth of its length.
 - The energy at each heading, and the tide's axis, against plain sums over the readings. The energy
   on the chart is right for the days that it's said to be for, and a steady flow is one stream.
 - Each stream's bearing, on worked examples and against a plain weighted sum.

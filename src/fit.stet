@@ -98,12 +98,14 @@ pub fn Fit.new(measured: Record, listed: [Rhythm], keep: [Text] = []) -> Fit {
     dropped: choice.dropped.sorted_by(drop => place_in(listed, drop.rhythm)),
   }
 
-  // Rhythms that are separate stay so in any order, by either length.
+  // The same rhythms are fitted as were chosen.
   spec reordered = found.fitted.map(one => one.rhythm)
   prove as_ranked.map(one => one.rhythm) == chosen.kept
   prove is_permutation(reordered, chosen.kept)
   prove every rhythm in chosen.kept { reordered.has(rhythm) }
   prove every rhythm in reordered { chosen.kept.has(rhythm) }
+
+  // Rhythms that are separate stay so in any order, by either length.
   proof rhythms.are_separate_in_any_order(reordered, chosen.kept, sampling.length)
   proof rhythms.are_separate_in_any_order(reordered, chosen.kept, sampling.length_without_strays)
   found

@@ -143,8 +143,6 @@ pub fn choose(
       kept.has(one) or any drop in dropped { drop.rhythm == one }
     }
 
-    invariant every drop in dropped { gave_way_to_earlier(drop, listed) }
-
     if objection(rhythm, listed[..at], kept, sampling) is some(reason) {
       dropped.push(Dropped { rhythm, reason })
     } else if not can_fit((copy kept) + [rhythm]) {

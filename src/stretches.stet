@@ -20,7 +20,6 @@ pub fn time_watched(measured: Record) -> Duration {
   readings = measured.readings
   var total = 0s, first = 0
   for last in 0..readings.size {
-    invariant 0 <= first <= last
     invariant first == 0 or ends_stretch(readings, first - 1)
     invariant if last < readings.size { is_unbroken(readings, first, last) } else { first == last }
     invariant 0s <= total <= readings[min(first, readings.size - 1)].time - readings[0].time

@@ -1,14 +1,22 @@
-"""The owner's records for keep.py, each as its speeds and directions from 1 March 2026."""
-from datetime import datetime, timedelta
+"""The owner's records of a second site, each as its speeds and directions from 1 March 2026.
+
+make_readings.py can't make these, and the owner's figures hold for just these readings. They're
+written out because examples.jsonl, where they came from, is rewritten or removed between tickets.
+"""
+from datetime import datetime
+
+from harness import HOUR, Reading
 
 
-def every(hours, flows):
-    start, step = datetime(2026, 3, 1), timedelta(hours=hours)
-    rows = [f"{(start + i * step).isoformat()}Z,{flow}\n" for i, flow in enumerate(flows.split())]
-    return "time,speed,direction\n" + "".join(rows)
+def every(apart, flows):
+    start = datetime(2026, 3, 1)
+    return [
+        Reading(f"{(start + i * apart).isoformat()}Z", *flow.split(","))
+        for i, flow in enumerate(flows.split())
+    ]
 
 
-three_weeks = every(2, """
+THREE_WEEKS = every(2 * HOUR, """
 0.54,239.5 1.25,339.7 1.48,354.3 0.39,52.4 0.76,145.3 0.69,176.9 0.46,287.3 1.7,335.8 2.07,352.6
 0.77,12.9 0.91,149.2 1.29,169.9 0.78,191.2 0.85,331.3 1.71,351.0 0.95,10.9 0.63,139.0 1.03,165.4
 0.46,211.2 1.16,329.8 2.2,347.2 1.46,355.8 0.48,143.4 1.38,164.6 1.11,176.1 0.27,295.1 1.8,349.1
@@ -40,7 +48,7 @@ three_weeks = every(2, """
 2.07,158.8
 """)
 
-month = every(4, """
+MONTH = every(4 * HOUR, """
 0.54,239.5 1.49,359.6 0.75,156.0 0.55,272.5 2.15,352.9 0.88,146.4 0.72,189.1 1.79,350.5 0.66,140.5
 0.56,213.6 2.24,347.1 0.49,136.1 1.11,176.0 1.82,348.7 0.32,119.3 0.89,181.3 2.1,344.2 0.33,56.8
 1.33,168.3 1.59,346.4 0.48,20.9 1.27,174.8 1.7,337.4 0.89,356.7 1.62,165.8 1.12,345.2 1.21,357.6
@@ -64,7 +72,7 @@ month = every(4, """
 0.47,207.4
 """)
 
-week = every(1, """
+WEEK = every(HOUR, """
 0.54,239.5 0.65,316.3 1.29,333.9 1.56,344.6 1.54,359.3 1.04,13.7 0.55,50.1 0.52,126.3 0.83,148.5
 0.83,170.3 0.74,178.8 0.5,211.0 0.49,279.7 1.03,323.3 1.62,335.6 2.11,344.7 2.11,352.5 1.56,3.0
 0.85,16.4 0.41,101.2 0.95,149.9 1.21,165.3 1.32,172.3 1.14,176.3 0.77,191.3 0.37,236.0 0.83,331.6
@@ -86,7 +94,7 @@ week = every(1, """
 1.85,338.9 2.36,338.7 2.41,341.8 1.81,341.1 0.66,346.7 0.74,159.2 1.75,160.9
 """)
 
-three_hourly = every(3, """
+THREE_HOURLY = every(3 * HOUR, """
 0.54,239.5 1.59,350.1 0.43,47.5 0.87,171.5 0.44,288.2 2.14,346.2 0.86,18.2 1.2,163.5 0.8,186.3
 1.49,341.5 0.96,12.5 0.91,161.3 0.51,209.0 1.89,341.2 1.41,358.1 1.1,159.4 1.11,173.2 1.09,346.2
 1.63,358.2 0.81,156.9 0.94,178.9 1.4,333.2 2.05,349.2 0.78,153.9 1.38,169.2 0.61,337.3 2.08,353.3
@@ -108,7 +116,7 @@ three_hourly = every(3, """
 2.97,344.7 1.72,353.2 2.28,159.3 1.3,172.4 2.51,338.1 2.01,347.1 2.15,158.0
 """)
 
-twice_daily = every(12, """
+TWICE_DAILY = every(12 * HOUR, """
 0.54,239.5 0.42,282.3 0.8,195.7 0.6,212.4 1.06,172.4 0.85,178.1 1.34,167.1 1.25,173.3 1.67,163.9
 1.59,170.0 1.84,163.4 1.78,164.8 1.86,163.4 1.7,161.3 1.72,163.0 1.33,158.2 1.12,157.8 0.65,137.5
 0.28,145.2 0.53,6.0 0.5,349.7 1.45,346.5 1.29,338.5 2.16,344.4 1.7,337.4 2.29,339.0 1.66,334.1

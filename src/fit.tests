@@ -1,10 +1,7 @@
 import math { tau }
 import random
 import vectors { vec2 }
-import ./samples { half_hours, measure }
-
-const m2 = Rhythm { name: "M2", period: 44_712s }  // 12.42 hours
-const s2 = Rhythm { name: "S2", period: 12h }
+import ./samples { half_hours, m2, measure, s2 }
 
 // M2 runs east and west and turns anticlockwise. S2 runs north and south and turns clockwise.
 fn tide(hours: F64) -> Vector {

@@ -1,11 +1,7 @@
 import math { tau }
 import time
 import vectors { vec2 }
-import ./rhythms { Rhythm }
-import ./samples { half_hours, measure, reading }
-
-const m2 = Rhythm { name: "M2", period: 44_712s }  // 12.42 hours
-const s2 = Rhythm { name: "S2", period: 12h }
+import ./samples { half_hours, m2, measure, reading, s2 }
 
 fn in_river(speed: F64, rows: Str, flood: F64 = 60.0) -> Forecast {
   measured = Record(half_hours(0, 30).map(minute => reading(minute, speed, 70.0)))

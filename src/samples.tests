@@ -1,10 +1,34 @@
-// Made-up records for the other tests.
+// Made-up records, rhythms and settings for the other tests.
 import math
 import ./bearing { Bearing, Vector }
 import ./record { Reading, Record }
+import ./rhythms { Rhythm }
+import ./survey { Settings }
+
+pub const m2 = Rhythm { name: "M2", period: 44_712s }  // 12.42 hours
+pub const s2 = Rhythm { name: "S2", period: 12h }
+
+// These are what the command uses if it's given no options.
+pub const usual_settings = Settings { rough_flood: none, slack_speed: 0.25 }
+
+pub fn flooding_toward(degrees: F64) -> Settings {
+  Settings { ..usual_settings, rough_flood: Bearing.from_degrees(degrees) }
+}
 
 pub fn reading(minute: Int, speed: F64, degrees: F64) -> Reading {
   Reading { time: Moment.epoch() + 1m * minute, speed, toward: Bearing.from_degrees(degrees) }
+}
+
+// Follows two fixed readings with one for each drawn speed, bearing and wait since the last.
+pub fn drawn_readings(flows: [(u8, u16, u8)]) -> List<Reading> {
+  var readings: List<Reading> = [reading(0, 1.0, 20.0), reading(1, 0.5, 230.0)]
+  var minute = 1
+  for (speed, angle, wait) in flows {
+    minute += 1 + Int(wait)
+    readings.push(reading(minute, F64(speed) / 50.0, F64(angle)))
+  }
+
+  readings
 }
 
 // Measures a flow, which is a function of hours, at each of these minutes.

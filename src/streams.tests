@@ -29,13 +29,7 @@ test "a strong reading counts for more than a weak one in its stream's bearing" 
 test "the tide's axis is where the velocity varies most, or the flow's line if it hardly varies" (
   flows: List<(u8, u16, u8)>,
 ) {
-  var readings: List<Reading> = [reading(0, 1.0, 20.0), reading(1, 0.5, 230.0)]
-  var minute = 1
-  for (speed, angle, wait) in flows {
-    minute += 1 + Int(wait)
-    readings.push(reading(minute, F64(speed) / 50.0, F64(angle)))
-  }
-
+  readings = samples.drawn_readings(flows)
   axis = flood_side(Record(readings), none)
   steady = vec2(mean_along(readings, axis.tenths), mean_along(readings, axis.tenths + 900))
   if 100.0 * (variance_along(readings, 0) + variance_along(readings, 900))

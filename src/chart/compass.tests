@@ -1,6 +1,5 @@
 // These tests read the compass as a user would, by its rim and the speed that's written there.
 import ../record { ReadingSpeed }
-import ../rhythms
 import ../samples
 import ./reader { Drawing, degrees_apart, degrees_on_page, leading_number }
 import ./sites { Tide, hourly_site, river_site, tidal_site, velocity }
@@ -219,8 +218,7 @@ test "an ellipse that outruns every reading stays inside the rim" {
     vec2(if hours % 12.0 < 6.0 { 2.8 } else { -0.2 }, 0.0)
   })
 
-  listed = [rhythms.Rhythm { name: "S2", period: 12h }]
-  plot = Plot(Survey(measured, listed, survey.Settings { rough_flood: none, slack_speed: 0.25 }))
+  plot = Plot(Survey(measured, [samples.s2], samples.usual_settings))
   outline = plot.drawing.one("polygon", "ellipse").points()
   expect outline.any(point => plot.velocity_at(point).x > 3.2)
   expect outline.all(point => (point - plot.middle).length() < plot.rim)

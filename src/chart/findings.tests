@@ -1,6 +1,5 @@
 import ../record { Record }
-import ../samples { reading }
-import ../survey { Settings }
+import ../samples { flooding_toward, reading, usual_settings }
 import ./reader { Drawing, degrees_apart, leading_number }
 import ./sites { hourly_site, river_site }
 
@@ -40,7 +39,7 @@ test "the heading comes with its energy, and that energy's share of all there wa
 // Water at a steady 2 m/s carries 4.1 kW through each m².
 fn steady_site(minutes: [Int]) -> Survey {
   measured = Record(minutes.map(minute => reading(minute, 2.0, 60.0)))
-  Survey(measured, [], Settings { rough_flood: none, slack_speed: 0.25 })
+  Survey(measured, [], usual_settings)
 }
 
 test "the energy of bursts three hours apart isn't passed off as the whole record's" {
@@ -134,8 +133,7 @@ test "a stream's bearing goes by time, and its count and share go by readings" {
   // These stand for 10, 10, 35 and 60 minutes.
   flows = [(0, 90.0), (10, 270.0), (20, 60.0), (200, 120.0)]
   measured = Record(flows.map(((minute, degrees)) => reading(minute, 1.0, degrees)))
-  settings = Settings { rough_flood: Bearing.from_degrees(60.0), slack_speed: 0.25 }
-  prose = drawn(Survey(measured, [], settings)).prose()
+  prose = drawn(Survey(measured, [], flooding_toward(60.0))).prose()
   expect prose.contains("Flood toward 097.7° 3 readings (75.0%), peak 1.00 m/s")
   expect prose.contains("Ebb toward 270.0° 1 reading (25.0%), peak 1.00 m/s")
 }

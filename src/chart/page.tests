@@ -1,7 +1,6 @@
 // Being in the file isn't enough: what the chart names has to be where a user can see it.
 import ../rhythms { Rhythm }
-import ../samples { half_hours, measure }
-import ../survey { Settings }
+import ../samples { half_hours, measure, usual_settings }
 import ./reader { Drawing, Shape }
 import ./sites { velocity, with_turbine }
 
@@ -12,7 +11,7 @@ fn crowded_page(degrees: F64) -> Drawing {
   })
 
   listed = List.filled_by(20, i => Rhythm { name: "R{i}", period: 1h * (4 + i % 10) })
-  Drawing(draw(Survey(measured, listed, Settings { rough_flood: none, slack_speed: 0.25 })))
+  Drawing(draw(Survey(measured, listed, usual_settings)))
 }
 
 fn covers(panel: Shape, point: svg.Point) -> Bool {

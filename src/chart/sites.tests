@@ -1,12 +1,12 @@
 // Made-up sites for the chart's tests.
 import math { tau }
 import vectors { vec2 }
-import ../bearing { Bearing, Vector }
+import ../bearing { Vector }
 import ../forecast { Plan }
 import ../power_curve
 import ../record { Record }
 import ../rhythms { Rhythm }
-import ../samples { half_hours, measure, reading }
+import ../samples { flooding_toward, half_hours, measure, reading, usual_settings }
 import ../survey { Settings, Survey }
 import ./reader { Drawing, degrees_apart, degrees_on_page }
 import ./svg { Point }
@@ -22,8 +22,7 @@ pub fn hourly_site(flows: [(F64, F64)], flood: F64? = none) -> Survey {
     readings.push(reading(60 * readings.size, speed, degrees))
   }
 
-  rough_flood = flood.map(degrees => Bearing.from_degrees(degrees))
-  Survey(Record(readings), [], Settings { rough_flood, slack_speed: 0.25 })
+  Survey(Record(readings), [], flood.map(flooding_toward) else usual_settings)
 }
 
 // A river runs toward 070°, through a turbine that starts at 0.5 m/s and makes 100 kW from 1 to 3.
@@ -34,7 +33,7 @@ pub fn river_site(speed: F64, days: Int = 30) -> Survey {
 
 pub fn with_turbine(measured: Record, listed: [Rhythm]) -> Survey {
   plan = Plan { curve: power_curve.parse("speed,kw\n0.5,0\n1,100\n3,100"), year: 2027 }
-  Survey(measured, listed, Settings { rough_flood: none, slack_speed: 0.25, plan })
+  Survey(measured, listed, Settings { ..usual_settings, plan })
 }
 
 // One rhythm's flow. Its least speed is negative if it turns anticlockwise.
@@ -59,7 +58,7 @@ pub fn tidal_site(steady: Vector, tides: [Tide], flood: F64) -> Survey {
     listed.push(Rhythm { name: tide.name, period: 1h * tide.hours })
   }
 
-  Survey(measured, listed, Settings { rough_flood: Bearing.from_degrees(flood), slack_speed: 0.25 })
+  Survey(measured, listed, flooding_toward(flood))
 }
 
 // Expects the outline of this colour to be the tide's whole ellipse, and any arrow to follow it.

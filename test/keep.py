@@ -64,9 +64,18 @@ def check_a_rhythm_that_is_too_slow_cannot_be_kept():
 
 
 def check_a_rhythm_that_is_too_fast_cannot_be_kept():
-    write_inputs(THREE_HOURLY, LONGEST_FIRST)
+    write_inputs(THREE_HOURLY[: 21 * 8 + 1], LONGEST_FIRST)
     message = "can't keep M6: the readings are too far apart to follow it"
     expect_refusal(run(f"{INPUTS} --keep M6 --keep M2 {REPORT}"), message)
+
+
+def check_a_week_cannot_keep_both_m2_and_s2_and_a_flood_across_the_tide_is_reported_first():
+    write_inputs(THREE_WEEKS[: 7 * 12 + 1], "M2 S2 K1")
+    message = "can't keep S2: too close to M2 (12.42 h). Separating them takes a record of 14.8 days"
+    expect_refusal(run(f"{INPUTS} --keep S2 --keep M2"), message)
+
+    message = "--flood points across the tide, which runs toward 165.9° and 345.9°"
+    expect_refusal(run(f"{INPUTS} --keep S2 --keep M2 --flood 256"), message, exit_code=2)
 
 
 def check_readings_12_hours_apart_give_no_yield():

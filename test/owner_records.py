@@ -113,7 +113,14 @@ THREE_HOURLY = every(3 * HOUR, """
 1.69,161.7 1.47,176.0 1.76,342.5 2.2,356.8 1.46,151.1 1.63,174.8 1.56,334.8 2.66,349.7 1.21,151.2
 2.11,165.9 0.91,332.3 3.0,352.9 0.79,135.2 2.22,169.1 0.74,314.6 3.23,346.2 0.28,114.1 2.63,164.7
 0.06,299.9 3.2,347.5 0.68,15.4 2.46,163.7 0.52,189.7 3.08,341.2 1.01,357.9 2.41,161.2 0.89,168.2
-2.97,344.7 1.72,353.2 2.28,159.3 1.3,172.4 2.51,338.1 2.01,347.1 2.15,158.0
+2.97,344.7 1.72,353.2 2.28,159.3 1.3,172.4 2.51,338.1 2.01,347.1 2.15,158.0 1.52,157.8 2.29,341.0
+2.71,347.7 1.76,155.7 1.96,165.1 1.44,331.2 2.61,342.4 1.33,154.3 1.9,158.4 1.44,347.2 2.99,344.1
+0.71,144.4 2.23,160.3 0.6,310.3 2.65,338.5 0.43,142.2 2.09,155.2 0.62,348.5 2.96,339.6 0.53,10.1
+2.12,155.8 0.45,202.1 2.35,335.2 0.6,1.0 1.87,150.9 0.08,201.8 2.43,335.4 1.34,351.6 1.71,148.3
+0.96,171.5 1.49,324.1 1.09,338.8 1.33,143.5 0.52,138.2 1.69,334.7 1.93,346.4 1.05,138.8 1.03,152.5
+0.73,306.3 1.38,337.5 0.72,130.5 0.72,143.2 1.01,328.2 1.91,337.9 0.5,79.8 1.11,150.1 0.28,245.6
+1.23,333.7 0.41,68.2 0.77,135.6 0.35,313.3 1.65,331.1 0.82,9.4 0.89,141.2 0.46,176.4 0.79,319.4
+0.79,4.5 0.69,126.4 0.24,215.4 1.17,327.7 1.35,352.2 0.54,117.6 0.77,166.0 0.39,274.4
 """)
 
 TWICE_DAILY = every(12 * HOUR, """

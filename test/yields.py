@@ -1,11 +1,15 @@
 #!/usr/bin/env -S python3 -B
-"""Predicts years at the example's site, and checks the reports against the owner's own figures."""
+"""Predicts years, mostly at the example's site, and checks them against the owner's own figures."""
+import random
+from datetime import datetime
 from pathlib import Path
 
 from harness import (
-    EXAMPLE_RHYTHMS, EXAMPLES, HOUR, INPUTS, MINUTE, ROUGH, SAVED_CHART, Chart, Reading,
+    EXAMPLE_CURVE, EXAMPLE_RHYTHMS, EXAMPLES, HOUR, INPUTS, MINUTE, ROUGH, SAVED_CHART,
+    Chart, Reading,
     expect_refusal, expect_report, measure, points_of, run, run_checks, write_inputs,
 )
+from owner_records import THREE_HOURLY
 
 REPORT = f"{INPUTS} --turbine turbine.csv --report"
 REPORT_AND_CHART = f"{REPORT} --year 2027 --flood 60 -o chart.svg"
@@ -13,6 +17,8 @@ REPORT_AND_CHART = f"{REPORT} --year 2027 --flood 60 -o chart.svg"
 # The checks of patchy records pick their readings from these, of which there are 144 a day.
 FORTY_DAYS = measure(40, 10 * MINUTE)
 FIRST_MONTH = FORTY_DAYS[: 30 * 144 + 1]
+
+RIVER = [one._replace(speed="2.5", direction="61.3") for one in measure(28, 4 * HOUR)]
 
 
 def too_little_watched(days):
@@ -127,6 +133,42 @@ def check_just_15_days_of_stretches_give_a_yield_from_files_whose_unused_columns
     result = run(f"{REPORT} --year 2027")
     months = "24.4 21.7 23.1 21.9 22.5 22.3 24.2 25.1 23.7 24.7 23.0 23.2"
     expect_report(result, "058.5 279.9 32.0% 70.7% 890 98.9%", "K2, P1", months, is_rough=True)
+
+
+def check_shuffled_rows_with_times_in_four_forms_give_a_yield_for_2100():
+    forms = [(":00Z", 0), ("+01:00", 60), (":00-03:30", -210), ("", 0)]
+    rows = []
+    for i, one in enumerate(THREE_HOURLY):
+        ending, offset = forms[i % 4]
+        local = datetime.fromisoformat(one.time.rstrip("Z")) + offset * MINUTE
+        rows.append(f"{one.direction},{local:%Y-%m-%dT%H:%M}{ending},{one.speed}")
+    random.Random(1).shuffle(rows)
+    write_inputs([], "M2 S2 N2 K1 O1 K2", curve="speed,kw\n0.6,0\n1.4,40\n2,90\n3.6,60\n")
+    Path("readings.csv").write_text("\n".join(["Direction,Time,Speed", *rows]))
+
+    result = run(f"{REPORT} --year 2100")
+    months = "30.8 26.8 30.1 28.5 29.1 28.6 29.6 29.7 29.1 30.1 28.9 29.6"
+    expect_report(result, "160.5 350.7 44.5% 79.2% 210 99.2%", "K2", months, year=2100)
+
+
+def check_a_river_above_the_rated_speed_gets_the_first_heading_that_ties():
+    write_inputs(RIVER, "M2")
+    result = run(f"{REPORT} --year 2000 --flood 240")
+    months = "74.4 69.6 74.4 72.0 74.4 72.0 74.4 74.4 72.0 74.4 72.0 74.4"
+    expect_report(result, "204.5 878.4 100.0% 100.0% 0 100.0%", "none", months, year=2000)
+
+
+def check_there_is_no_report_without_a_year_or_a_safe_place_for_the_chart():
+    write_inputs(RIVER, "M2")
+    for options, exit_code, words in [
+        ("--year 2000 -o missing/chart.svg", 3, "couldn't write the chart"),
+        ("--year 2000 -o turbine.csv", 2, "the chart would overwrite turbine.csv"),
+        ("", 2, "--turbine and --year each need the other"),
+    ]:
+        result = run(f"{REPORT} {options}")
+        assert (result.exit_code, result.output) == (exit_code, ""), result
+        assert words in result.message, result
+    assert Path("turbine.csv").read_text() == EXAMPLE_CURVE
 
 
 run_checks(globals())

@@ -127,6 +127,36 @@ test "if every rhythm is dropped, each is named, and the rest is still drawn" wi
   })
 }
 
+test "four hours of readings give no cards, but still give the streams and the heading"
+    with scenarios {
+  with_tool(() => {
+    rows = """
+      time,speed,direction
+      2026-03-01T00:00:00Z,1.0,350.0
+      2026-03-01T01:00:00Z,2.0,350.0
+      2026-03-01T02:00:00Z,0.25,90.0
+      2026-03-01T03:00:00Z,2.0,190.0
+      2026-03-01T04:00:00Z,1.0,190.0
+      """
+    write_file("in", rows)
+    write_file("periods", "name,hours\nM2,12.4206012\nM12,2\n")
+    expect run_command("in periods --flood 0 -o chart.svg") == CommandResult {}
+
+    svg = read_file("chart.svg") else panic("the chart was saved")
+    expect readings_drawn(svg) == [2, 2, 1] and not svg.contains(">fastest")
+    for words in [
+      "Dropped M2 (12.42 h): the record is shorter than one cycle",
+      "Dropped M12 (2.00 h): the readings are too far apart",
+      "Flood toward 350.0°",
+      "Ebb toward 190.0°",
+      "20.0° from opposite",
+      "Turbine 000.0°",
+    ] {
+      expect svg.contains(">{words}")
+    }
+  })
+}
+
 test "the chart says what it shows, what its bearings mean and what it counts as slack"
     with scenarios {
   with_tool(() => {

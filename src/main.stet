@@ -6,14 +6,15 @@ import ./bearing { Bearing }
 import ./calendar { Year }
 import ./chart/page
 import ./forecast { Plan }
+import ./periods_file
 import ./power_curve
 import ./record { Convention, Speed }
 import ./report
-import ./rhythms
 import ./sheet
 import ./streams { AcrossTheTide }
 import ./survey { CannotKeep, NotListed, Settings, Survey }
 import ./trust { Refusal }
+import ./wording
 
 // Draws a current meter's tidal ellipses, and the best heading for a fixed turbine, as SVG.
 data Options {
@@ -95,7 +96,7 @@ fn run(options: Options) {
     fail Failure.bad_data("{options.readings.text()}: {e.message}")
   }
 
-  listed = rhythms.parse(read_input(options.periods, options.out)) catch sheet.Invalid(e) {
+  listed = periods_file.parse(read_input(options.periods, options.out)) catch sheet.Invalid(e) {
     fail Failure.bad_data("{options.periods.text()}: {e.message}")
   }
 
@@ -115,7 +116,7 @@ fn run(options: Options) {
         "--flood points across the tide, which runs toward {e.axis} and {e.axis.opposite()}"
       )
       CannotKeep(e) => fail Failure.bad_data(
-        e.lost.map(drop => "can't keep {drop.rhythm.name}: {rhythms.explain(drop)}").join("; ")
+        e.lost.map(drop => "can't keep {drop.rhythm.name}: {wording.explain(drop)}").join("; ")
       )
       Refusal(refusal) => fail Failure.bad_data(refusal.message())
     }

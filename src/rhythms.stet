@@ -1,30 +1,8 @@
-// The list of tidal rhythms, and the choice of those that a record can tell apart.
-import ./sheet { Invalid }
+// Tidal rhythms, and the choice of those that a record can tell apart.
 
 pub type Period = Duration where it > 0s
 
 pub data Rhythm { name: Text, period: Period }
-
-fn parse_period(hours: Str) -> Period? {
-  Period.of(try Duration.from_float_seconds(3600.0 * (try hours.to_float())))
-}
-
-pub fn parse(text: Str) -> List<Rhythm> {
-  var listed = List<Rhythm>()
-  sheet.each_row(text, ["name", "hours"], (line, cells) => {
-    name = cells[0]
-    if name.is_empty() { fail Invalid.at(line, "the rhythm needs a name") }
-    if listed.any(other => other.name == name) { fail Invalid.at(line, "{name} is listed twice") }
-
-    period = parse_period(cells[1])
-      else fail Invalid.at(line, "the period must be a positive number of hours")
-    listed.push(Rhythm { name, period })
-  })
-
-  if listed.is_empty() { fail Invalid { message: "no rhythms are listed" } }
-
-  listed
-}
 
 // The order in which rhythms are chosen: those named in `keep`, and then the rest, each as listed.
 pub fn ranked(listed: [Rhythm], keep: [Text]) -> List<Rhythm> {
@@ -52,12 +30,6 @@ fn can_separate(a: Period, b: Period, length: Duration) -> Bool {
 
   difference = (a.micros() - b.micros()).abs()
   i128(length.micros()) * i128(difference) >= i128(a.micros()) * i128(b.micros())
-}
-
-// Returns the length of record that would separate two periods, or none if they're the same.
-pub fn days_to_separate(a: Period, b: Period) -> F64? {
-  if a == b { return none }
-  a.float_seconds() * b.float_seconds() / (a - b).abs().float_seconds() / 86_400.0
 }
 
 pub type Reason =
@@ -195,23 +167,4 @@ pub spec fn is_fair(drop: Dropped, length: Duration, step: Duration) -> Bool {
 pub spec fn gave_way_to_earlier(drop: Dropped, listed: [Rhythm]) -> Bool {
   (:too_close(rival) | :mistaken_for(rival)) = drop.reason else return true
   any at in 0..listed.size { listed[at] == drop.rhythm and listed[..at].has(rival) }
-}
-
-pub fn name_and_period(rhythm: Rhythm) -> Text {
-  "{rhythm.name} ({(rhythm.period.float_seconds() / 3600.0).to_fixed(2)} h)"
-}
-
-pub fn explain(drop: Dropped) -> Text {
-  match drop.reason {
-    :too_slow => "the record is shorter than one cycle, so it looks like the steady flow"
-    :too_fast => "the readings are too far apart to follow it"
-    :hidden => "the readings are too few or too patchy to tell it from the rest of the fit"
-    :mistaken_for(rival) => "at the times of the readings, it can't be told from {rival.name}"
-    :too_close(rival) => {
-      days = days_to_separate(drop.rhythm.period, rival.period)
-        else return "it has the same period as {rival.name}"
-      enough_days = ((days * 10.0).ceil() / 10.0).to_fixed(1)
-      "too close to {name_and_period(rival)}. Separating them takes a record of {enough_days} days"
-    }
-  }
 }

@@ -1,3 +1,5 @@
+import ./periods_file { parse }
+
 fn even(length: Duration, step: Duration) -> Sampling {
   Sampling { length, length_without_strays: length, step }
 }
@@ -16,12 +18,10 @@ test "M2 and S2 take 14.8 days to separate, and until then the first listed is k
 test "gaining exactly one cycle is enough" {
   expect names_kept("A,12\nB,13", 156h) == "A B"
   expect names_kept("A,12\nB,13", 156h - 1us) == "A"
-  expect days_to_separate(12h, 13h) == 6.5
 }
 
 test "no record separates two names for one period" {
   expect names_kept("A,12\nB,12", 24h * 1_000_000) == "A"
-  expect days_to_separate(12h, 12h) is none
 }
 
 test "a dropped rhythm still pushes out a later one that's too close to it" {
@@ -87,32 +87,4 @@ test "each rhythm is dropped for the first reason that holds, and is otherwise k
     (rhythm, other) => looks[other.name] <= looks[rhythm.name],
   )
   expect choice == Choice { kept: kept.map(i => listed[i]), dropped }
-}
-
-test "a list with a mistake is refused" {
-  hours = each("0", "-12", "", "NaN", "1e300", "1e-300")
-  expect parse("name,hours\nM2,{hours}") fails Invalid {
-    message: "line 2: the period must be a positive number of hours",
-  }
-
-  expect parse("name,hours\nM2,12\nM2,6") fails Invalid { message: "line 3: M2 is listed twice" }
-  expect parse("name,hours\nM2,12\nK1,24\nM2,6") fails Invalid {
-    message: "line 4: M2 is listed twice",
-  }
-
-  expect parse("name,hours\n ,12") fails Invalid { message: "line 2: the rhythm needs a name" }
-  expect parse("name,hours\n") fails Invalid { message: "no rhythms are listed" }
-}
-
-test "the length of record that a note asks for is rounded up, so that it is enough" {
-  // These take 1.357 days, exactly 1.7, and 1.045.
-  (hours, days) = each((19, "1.4"), (17, "1.7"), (23, "1.1"))
-  rival = Rhythm { name: "A", period: 12h }
-  drop = Dropped { rhythm: Rhythm { name: "B", period: 1h * hours }, reason: :too_close(rival) }
-  expect explain(drop) == "too close to A (12.00 h). Separating them takes a record of {days} days"
-}
-
-test "a hidden rhythm is blamed on the readings" {
-  expect explain(Dropped { rhythm: Rhythm { name: "A", period: 12h }, reason: :hidden })
-    == "the readings are too few or too patchy to tell it from the rest of the fit"
 }

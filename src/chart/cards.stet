@@ -3,8 +3,8 @@ import markup
 import vectors { vec2 }
 import ../bearing { Bearing }
 import ../fit { Fitted }
-import ../rhythms { explain, name_and_period }
 import ../survey { Survey }
+import ../wording { explain, name_and_period }
 import ./compass
 import ./svg { Point }
 

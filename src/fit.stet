@@ -17,14 +17,14 @@ pub spec fn Fit.accounts_for(self, listed: [Rhythm]) -> Bool {
 
 // The record is enough for all that's fitted, even without its strays.
 pub spec fn Fit.is_supported_by(self, measured: Record) -> Bool {
-  kept = @fitted.map(one => one.rhythm)
+  chosen = @fitted.map(one => one.rhythm)
   length = measured.length_without_strays()
-  rhythms.are_separate(kept, length)
-    and every rhythm in kept { rhythms.can_follow(rhythm, length, measured.usual_step()) }
+  rhythms.are_separate(chosen, length)
+    and every rhythm in chosen { rhythms.can_follow(rhythm, length, measured.usual_step()) }
 }
 
 // No rhythm is fitted if the record can't separate it from one that's listed before it.
-pub spec fn Fit.borrows_from_no_earlier(self, measured: Record, listed: [Rhythm]) -> Bool {
+pub spec fn Fit.is_close_to_no_earlier(self, measured: Record, listed: [Rhythm]) -> Bool {
   every rhythm in @fitted.map(one => one.rhythm) {
     rhythms.is_apart_from_earlier(rhythm, listed, measured.length())
       and rhythms.is_apart_from_earlier(rhythm, listed, measured.length_without_strays())
@@ -33,11 +33,11 @@ pub spec fn Fit.borrows_from_no_earlier(self, measured: Record, listed: [Rhythm]
 
 // Nor if, at the times of the readings, it could be mistaken for an earlier one that isn't fitted.
 pub spec fn Fit.mistakes_no_earlier(self, equations: Equations, listed: [Rhythm]) -> Bool {
-  kept = @fitted.map(one => one.rhythm)
-  every rhythm in kept {
+  chosen = @fitted.map(one => one.rhythm)
+  every rhythm in chosen {
     any at in 0..listed.size {
       listed[at] == rhythm and every earlier in listed[..at] {
-        kept.has(earlier) or not equations.could_mistake(rhythm, earlier)
+        chosen.has(earlier) or not equations.could_mistake(rhythm, earlier)
       }
     }
   }
@@ -45,7 +45,7 @@ pub spec fn Fit.mistakes_no_earlier(self, equations: Equations, listed: [Rhythm]
 
 pub spec fn Fit.has_true_reasons(self, measured: Record, listed: [Rhythm]) -> Bool {
   every drop in @dropped {
-    rhythms.is_fair(drop, measured.length(), measured.usual_step())
+    rhythms.has_true_reason(drop, measured.length(), measured.usual_step())
       and rhythms.gave_way_to_earlier(drop, listed)
   }
 }
@@ -57,12 +57,12 @@ pub fn Fit.new(measured: Record, listed: [Rhythm], keep: [Text] = []) -> Fit {
   claim result.is_supported_by(measured)
 
   spec order = rhythms.ranked(listed, keep)
-  claim result.borrows_from_no_earlier(measured, order)
+  claim result.is_close_to_no_earlier(measured, order)
   claim result.mistakes_no_earlier(Equations(measured, order), order)
   claim result.accounts_for(listed)
   claim result.has_true_reasons(measured, order)
 
-  // A kept rhythm never gives way to one that isn't kept.
+  // A rhythm that `keep` names never gives way to one that it doesn't.
   claim every drop in result.dropped {
     if keep.has(drop.rhythm.name) and drop.reason is :too_close(rival) | :mistaken_for(rival) {
       keep.has(rival.name)
@@ -83,9 +83,9 @@ pub fn Fit.new(measured: Record, listed: [Rhythm], keep: [Text] = []) -> Fit {
     trial => equations.solve(trial) is not none,
     (rhythm, other) => equations.could_mistake(rhythm, other),
   )
-  solution = equations.solve(choice.kept) else panic("what was kept has been solved before")
-  fitted = List.filled_by(choice.kept.size, k => {
-    Fitted { rhythm: choice.kept[k], ellipse: solution.ellipses[k] }
+  solution = equations.solve(choice.fitted) else panic("what was chosen has been solved before")
+  fitted = List.filled_by(choice.fitted.size, k => {
+    Fitted { rhythm: choice.fitted[k], ellipse: solution.ellipses[k] }
   })
 
   spec as_ranked = fitted
@@ -100,14 +100,14 @@ pub fn Fit.new(measured: Record, listed: [Rhythm], keep: [Text] = []) -> Fit {
 
   // The same rhythms are fitted as were chosen.
   spec reordered = found.fitted.map(one => one.rhythm)
-  prove as_ranked.map(one => one.rhythm) == chosen.kept
-  prove is_permutation(reordered, chosen.kept)
-  prove every rhythm in chosen.kept { reordered.has(rhythm) }
-  prove every rhythm in reordered { chosen.kept.has(rhythm) }
+  prove as_ranked.map(one => one.rhythm) == chosen.fitted
+  prove is_permutation(reordered, chosen.fitted)
+  prove every rhythm in chosen.fitted { reordered.has(rhythm) }
+  prove every rhythm in reordered { chosen.fitted.has(rhythm) }
 
   // Rhythms that are separate stay so in any order, by either length.
-  proof rhythms.are_separate_in_any_order(reordered, chosen.kept, sampling.length)
-  proof rhythms.are_separate_in_any_order(reordered, chosen.kept, sampling.length_without_strays)
+  proof rhythms.are_separate_in_any_order(reordered, chosen.fitted, sampling.length)
+  proof rhythms.are_separate_in_any_order(reordered, chosen.fitted, sampling.length_without_strays)
   found
 }
 

@@ -37,7 +37,7 @@ test "a kept rhythm is fitted in place of a close one that's listed before it" {
 
 test "a kept rhythm is fitted in place of one that the gaps confuse it with" {
   measured = measure(half_hours(0, 2) + half_hours(15, 17), tide)
-  expect Fit(measured, [m2, s2], ["S2"]).dropped == [Dropped { rhythm: m2, reason: :hidden }]
+  expect Fit(measured, [m2, s2], ["S2"]).dropped == [Dropped { rhythm: m2, reason: :too_patchy }]
 }
 
 test "of two kept rhythms that are too close, the later in the file is dropped" {
@@ -76,19 +76,19 @@ test "keeping rhythms is like moving them to the top of the file, but for the or
 test "a stray reading, or a second visit at the next spring tide, doesn't make a record long" {
   later = if each(true, false) { half_hours(15, 17) } else { [40 * 1440] }
   found = Fit(measure(half_hours(0, 2) + later, tide), [m2, s2])
-  expect found.dropped == [Dropped { rhythm: s2, reason: :hidden }]
+  expect found.dropped == [Dropped { rhythm: s2, reason: :too_patchy }]
 }
 
 test "a stray reading at either end doesn't make a week long enough" {
   strays: List<Int> = each([-400 * 1440], [40 * 1440], [-400 * 1440, 40 * 1440])
   fortnightly = Rhythm { name: "Mf", period: 328h }
   found = Fit(measure(half_hours(0, 7) + strays, tide), [m2, s2, fortnightly])
-  expect found.dropped == [s2, fortnightly].map(rhythm => Dropped { rhythm, reason: :hidden })
+  expect found.dropped == [s2, fortnightly].map(rhythm => Dropped { rhythm, reason: :too_patchy })
 }
 
 test "two readings from before the clock was set don't make a week long enough" {
   found = Fit(measure(half_hours(0, 7) + [-400 * 1440, -400 * 1440 + 30], tide), [m2, s2])
-  expect found.dropped == [Dropped { rhythm: s2, reason: :hidden }]
+  expect found.dropped == [Dropped { rhythm: s2, reason: :too_patchy }]
 }
 
 type StrayCount = Int where 0 <= it <= 12
@@ -129,7 +129,8 @@ test "a stray reading changes nothing at the edge of a long enough record" {
 
 test "readings at the same two times each day confuse S2 with the steady flow" {
   minutes = List.filled_by(120, i => i / 2 * 1440 + i % 2 * 30)
-  expect Fit(measure(minutes, tide), [s2, m2]).dropped == [Dropped { rhythm: s2, reason: :hidden }]
+  expect Fit(measure(minutes, tide), [s2, m2]).dropped
+    == [Dropped { rhythm: s2, reason: :too_patchy }]
 }
 
 // Rounding leaves such equations with a tiny pivot, which may have either sign.
@@ -137,11 +138,11 @@ test "two points of a cycle never give an ellipse, however often they're measure
   days = each(2..20)
   apart = each(10, 70, 200)
   minutes = List.filled_by(2 * days, i => i / 2 * 1440 + i % 2 * apart)
-  expect Fit(measure(minutes, tide), [s2]).dropped == [Dropped { rhythm: s2, reason: :hidden }]
+  expect Fit(measure(minutes, tide), [s2]).dropped == [Dropped { rhythm: s2, reason: :too_patchy }]
 }
 
 // The variances in these three tests were worked out apart from the program.
-test "a rhythm is kept up to ten times the variance that an even record would give it" {
+test "a rhythm is fitted up to ten times the variance that an even record would give it" {
   // Two visits, a spring tide apart, give 10.06 times with 126 readings each, and 9.91 with 127.
   (count, fitted) = each((126, 1), (127, 2))
   visit = List.filled_by(count, i => i * 30)
@@ -166,8 +167,8 @@ test "a rhythm is dropped if it would give an earlier one over ten times the var
 
 type PeriodMinutes = Int where 90 <= it <= 20_000
 
-// The claims would allow a program that called every rhythm hidden.
-test "an even record hides no rhythm that it samples three times a cycle" (
+// The claims would allow a program that called every rhythm too patchy.
+test "an even record is too patchy for no rhythm that it samples three times a cycle" (
   periods: List<PeriodMinutes>,
 ) {
   listed = List.filled_by(periods.size, i => Rhythm { name: "R{i}", period: 1m * periods[i] })
@@ -177,14 +178,14 @@ test "an even record hides no rhythm that it samples three times a cycle" (
 
 // Measures a flow to and fro at one period, at every 15° of phase, and fits the other rhythm to it.
 // Returns that rhythm's greatest speed, which is within 1% of the greatest at any phase.
-fn speed_borrowed(minutes: [Int], lender: Rhythm, borrower: Rhythm) -> F64 {
+fn speed_mistaken(minutes: [Int], real: Rhythm, other: Rhythm) -> F64 {
   var fastest = 0.0
   for turn in 0..12 {
     measured = measure(minutes, hours => {
-      vec2((tau * (3600.0 * hours / lender.period.float_seconds() + F64(turn) / 24.0)).cos(), 0.0)
+      vec2((tau * (3600.0 * hours / real.period.float_seconds() + F64(turn) / 24.0)).cos(), 0.0)
     })
 
-    fastest = max(fastest, Fit(measured, [borrower]).fitted[0].ellipse.major())
+    fastest = max(fastest, Fit(measured, [other]).fitted[0].ellipse.major())
   }
 
   fastest
@@ -217,13 +218,13 @@ test "no fitted rhythm could take over half of an earlier dropped one's flow, an
   var dropped = List<Rhythm>()
   for rhythm in rhythms.ranked(listed, keep) {
     if found.fitted.any(one => one.rhythm == rhythm) {
-      for earlier in dropped { expect speed_borrowed(minutes, earlier, rhythm) < 0.500_001 }
+      for earlier in dropped { expect speed_mistaken(minutes, earlier, rhythm) < 0.500_001 }
     } else {
       if found.dropped.first_where(drop => drop.rhythm == rhythm)?.reason
           is some(:mistaken_for(named)) {
         at = dropped.find(named) else panic("the one that's named is earlier, and dropped")
-        expect speed_borrowed(minutes, named, rhythm) > 0.495
-        for earlier in dropped[..at] { expect speed_borrowed(minutes, earlier, rhythm) < 0.500_001 }
+        expect speed_mistaken(minutes, named, rhythm) > 0.495
+        for earlier in dropped[..at] { expect speed_mistaken(minutes, earlier, rhythm) < 0.500_001 }
       }
 
       dropped.push(rhythm)
@@ -245,7 +246,7 @@ test "a rhythm that would take exactly half of a dropped one's flow is fitted" {
   // Every third hour has no reading, which makes a 48-minute rhythm look half like S2.
   minutes = List.filled_by(16 * each(2..20), i => 60 * (i + i / 2))
   fast = Rhythm { name: "fast", period: 48m }
-  expect speed_borrowed(minutes, fast, s2).is_near(0.5, 1e-9)
+  expect speed_mistaken(minutes, fast, s2).is_near(0.5, 1e-9)
   expect Fit(measure(minutes, tide), [fast, s2]).fitted.map(one => one.rhythm) == [s2]
 }
 

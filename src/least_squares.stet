@@ -13,7 +13,7 @@ const max_variance_inflation = 10.0
 
 // A rhythm can't be told from another if it could take over half of that one's speed. The margin
 // keeps rounding error from deciding when it's exactly half.
-const max_share_borrowed = 0.5 + 1e-12
+const max_share_mistaken = 0.5 + 1e-12
 
 type Matrix = List<List<F64>>
 
@@ -73,7 +73,7 @@ pub fn Equations.could_mistake(self, rhythm: Rhythm, other: Rhythm) -> Bool {
   // different phase, so the fastest speed that's fitted to it is the greatest that any phase gives.
   cosine = @cosine_term(other)
   circle = terms.map(term => vec2(@product(term, cosine), @product(term, cosine + 1)))
-  Solution(inverse, circle).ellipses[0].major() > max_share_borrowed
+  Solution(inverse, circle).ellipses[0].major() > max_share_mistaken
 }
 
 fn Equations.cosine_term(self, rhythm: Rhythm) -> Int {

@@ -4,7 +4,8 @@ pub type Period = Duration where it > 0s
 
 pub data Rhythm { name: Text, period: Period }
 
-// The order in which rhythms are chosen: those named in `keep`, and then the rest, each as listed.
+// The order in which rhythms are chosen: the kept ones, and then the rest, each as listed. A rhythm
+// is "kept" only if `--keep` names it, as one of `keep`. Any that's chosen is "fitted".
 pub fn ranked(listed: [Rhythm], keep: [Text]) -> List<Rhythm> {
   claim is_permutation(result, listed)
   claim every j in 0..result.size {
@@ -36,18 +37,18 @@ pub type Reason =
   | too_slow              // It doesn't complete a cycle, so it looks like the steady flow.
   | too_fast              // It has two readings or fewer in a cycle.
   | too_close(Rhythm)     // It can't be told from this one, which is listed before it.
-  | hidden                // The times of the readings confuse it with the rest of the flow.
+  | too_patchy            // The times of the readings confuse it with the rest of the flow.
   | mistaken_for(Rhythm)  // They confuse it with this one, which is listed before it and dropped.
 
 pub data Dropped { rhythm: Rhythm, reason: Reason }
-pub data Choice { kept: List<Rhythm>, dropped: List<Dropped> }
+pub data Choice { fitted: List<Rhythm>, dropped: List<Dropped> }
 
 // How long a record is, and the usual time between its readings.
 pub data Sampling { length: Duration, length_without_strays: Duration, step: Duration }
 
-pub spec fn are_separate(kept: [Rhythm], length: Duration) -> Bool {
-  every j in 0..kept.size {
-    every i in 0..j { gains_a_cycle(kept[i].period, kept[j].period, length) }
+pub spec fn are_separate(fitted: [Rhythm], length: Duration) -> Bool {
+  every j in 0..fitted.size {
+    every i in 0..j { gains_a_cycle(fitted[i].period, fitted[j].period, length) }
   }
 }
 
@@ -63,7 +64,7 @@ pub spec fn is_apart_from_earlier(rhythm: Rhythm, listed: [Rhythm], length: Dura
   }
 }
 
-// Keeps each rhythm that can be told from all those before it. `can_fit` says whether the times of
+// Fits each rhythm that can be told from all those before it. `can_fit` says whether the times of
 // the readings are enough for a set of rhythms, which the length alone can't if there are gaps.
 // `could_mistake` says whether, at those times, one rhythm would take on the flow of a second.
 pub fn choose(
@@ -72,22 +73,22 @@ pub fn choose(
   can_fit: fn([Rhythm]) -> Bool,
   could_mistake: fn(Rhythm, Rhythm) -> Bool,
 ) -> Choice {
-  claim are_separate(result.kept, sampling.length)
-  claim are_separate(result.kept, sampling.length_without_strays)
-  claim every rhythm in result.kept {
+  claim are_separate(result.fitted, sampling.length)
+  claim are_separate(result.fitted, sampling.length_without_strays)
+  claim every rhythm in result.fitted {
     can_follow(rhythm, sampling.length_without_strays, sampling.step)
   }
 
-  claim every rhythm in result.kept {
+  claim every rhythm in result.fitted {
     is_apart_from_earlier(rhythm, listed, sampling.length)
       and is_apart_from_earlier(rhythm, listed, sampling.length_without_strays)
   }
 
-  // Nothing that's kept could take on the flow of an earlier rhythm that's dropped.
-  claim every rhythm in result.kept {
+  // Nothing that's fitted could take on the flow of an earlier rhythm that's dropped.
+  claim every rhythm in result.fitted {
     any at in 0..listed.size {
       listed[at] == rhythm and every earlier in listed[..at] {
-        result.kept.has(earlier) or not could_mistake(rhythm, earlier)
+        result.fitted.has(earlier) or not could_mistake(rhythm, earlier)
       }
     }
   }
@@ -99,46 +100,46 @@ pub fn choose(
   }
 
   // No rhythm goes missing, and none is made up.
-  claim result.kept.size + result.dropped.size == listed.size
+  claim result.fitted.size + result.dropped.size == listed.size
   claim every rhythm in listed {
-    result.kept.has(rhythm) or any drop in result.dropped { drop.rhythm == rhythm }
+    result.fitted.has(rhythm) or any drop in result.dropped { drop.rhythm == rhythm }
   }
 
-  claim every drop in result.dropped { is_fair(drop, sampling.length, sampling.step) }
+  claim every drop in result.dropped { has_true_reason(drop, sampling.length, sampling.step) }
   claim every drop in result.dropped { gave_way_to_earlier(drop, listed) }
 
-  var kept = List<Rhythm>(), dropped = List<Dropped>()
+  var fitted = List<Rhythm>(), dropped = List<Dropped>()
   for at, rhythm in listed {
-    invariant every one in kept { listed[..at].has(one) }
+    invariant every one in fitted { listed[..at].has(one) }
     invariant every drop in dropped { listed[..at].has(drop.rhythm) }
     invariant every one in listed[..at] {
-      kept.has(one) or any drop in dropped { drop.rhythm == one }
+      fitted.has(one) or any drop in dropped { drop.rhythm == one }
     }
 
-    if objection(rhythm, listed[..at], kept, sampling) is some(reason) {
+    if objection(rhythm, listed[..at], fitted, sampling) is some(reason) {
       dropped.push(Dropped { rhythm, reason })
-    } else if not can_fit((copy kept) + [rhythm]) {
-      dropped.push(Dropped { rhythm, reason: :hidden })
+    } else if not can_fit((copy fitted) + [rhythm]) {
+      dropped.push(Dropped { rhythm, reason: :too_patchy })
     } else if dropped.first_where(drop => could_mistake(rhythm, drop.rhythm)) is some(first) {
       dropped.push(Dropped { rhythm, reason: :mistaken_for(first.rhythm) })
     } else {
-      kept.push(rhythm)
+      fitted.push(rhythm)
     }
   }
 
-  Choice { kept, dropped }
+  Choice { fitted, dropped }
 }
 
-fn objection(rhythm: Rhythm, earlier: [Rhythm], kept: [Rhythm], sampling: Sampling) -> Reason? {
+fn objection(rhythm: Rhythm, earlier: [Rhythm], fitted: [Rhythm], sampling: Sampling) -> Reason? {
   if rhythm.period > sampling.length { return :too_slow }
   if rhythm.period <= sampling.step * 2 { return :too_fast }
 
-  if rival_of(rhythm, kept, sampling.length) is some(rival) { return :too_close(rival) }
+  if rival_of(rhythm, fitted, sampling.length) is some(rival) { return :too_close(rival) }
   if rival_of(rhythm, earlier, sampling.length) is some(rival) { return :too_close(rival) }
 
   // Stray readings make a record longer, but do next to nothing to tell rhythms apart.
   length = sampling.length_without_strays
-  if rhythm.period > length or rival_of(rhythm, earlier, length) is not none { return :hidden }
+  if rhythm.period > length or rival_of(rhythm, earlier, length) is not none { return :too_patchy }
 
   none
 }
@@ -153,13 +154,13 @@ pub spec fn can_follow(rhythm: Rhythm, length: Duration, step: Duration) -> Bool
 }
 
 // Whether the reason that the user is given is true, for those that go by the periods alone.
-pub spec fn is_fair(drop: Dropped, length: Duration, step: Duration) -> Bool {
+pub spec fn has_true_reason(drop: Dropped, length: Duration, step: Duration) -> Bool {
   period = drop.rhythm.period
   match drop.reason {
     :too_slow => period > length
     :too_fast => period.micros() <= 2 * step.micros()
     :too_close(rival) => not gains_a_cycle(rival.period, period, length)
-    :hidden | :mistaken_for(_) => true
+    :too_patchy | :mistaken_for(_) => true
   }
 }
 

@@ -39,7 +39,7 @@ pub fn Survey.new(take measured: Record, listed: [Rhythm], settings: Settings) -
 
   claim if succeeds { result.fit.is_supported_by(old measured) }
   spec ranked = rhythms.ranked(listed, settings.keep)
-  claim if succeeds { result.fit.borrows_from_no_earlier(old measured, ranked) }
+  claim if succeeds { result.fit.is_close_to_no_earlier(old measured, ranked) }
   claim if succeeds {
     result.fit.mistakes_no_earlier(Equations(old measured, ranked), ranked)
   }

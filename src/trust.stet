@@ -15,7 +15,7 @@ pub type Trust { pub readonly explained: F64, pub readonly is_rough: Bool }
 pub type Refusal =
   | too_short(length: Duration, has_strays: Bool)
   | too_sparse(step: Duration)
-  | too_patchy(watched: Duration)
+  | too_little_watched(watched: Duration)
   | stalled(began: Moment)
   | poor_fit(explained: F64)
 
@@ -42,7 +42,7 @@ pub fn Trust.new(measured: Record, found: Fit) -> Trust {
   if step > 1h * most_hours_apart { fail Refusal.too_sparse(step) }
 
   watched = stretches.time_watched(measured)
-  if watched < day * least_days { fail Refusal.too_patchy(watched) }
+  if watched < day * least_days { fail Refusal.too_little_watched(watched) }
 
   if stretches.first_stall(measured) is some(began) { fail Refusal.stalled(began) }
 
@@ -72,8 +72,9 @@ pub fn Refusal.message(self) -> Text {
       "the median time between readings is {hours} hours, "
         + "and a yield needs {most_hours_apart} hours or less"
     }
-    :too_patchy(watched) => "the record has {too_few_days(watched)} days in unbroken stretches "
-      + "of at least {stretches.least_hours} hours, and a yield needs {least_days} days"
+    :too_little_watched(watched) =>
+      "the record has {too_few_days(watched)} days in unbroken stretches "
+        + "of at least {stretches.least_hours} hours, and a yield needs {least_days} days"
     :stalled(began) => "the meter read zero for {stretches.stall_hours} hours or more "
       + "from {time.Timestamp.of(began)}, so it may have stopped"
     :poor_fit(explained) => {

@@ -24,20 +24,20 @@ test "a record is refused under 15 days, and rough under 28" {
 }
 
 test "an outage counts toward the length, but the gap to a stray reading doesn't" {
-  expect verdict(half_hours(0, 6) + half_hours(10, 16)) == too_patchy("11.96")
+  expect verdict(half_hours(0, 6) + half_hours(10, 16)) == too_little_watched("11.96")
   expect verdict(half_hours(0, 20) + [365 * 1440]) == rough
   expect verdict(half_hours(0, 14) + [365 * 1440])
     == "the record is 13.98 days long without the gaps to its stray readings, "
       + "and a yield needs 15 days"
 }
 
-fn too_patchy(days: Str) -> Text {
+fn too_little_watched(days: Str) -> Text {
   "the record has {days} days in unbroken stretches of at least 12 hours, and a yield needs 15 days"
 }
 
 test "stretches that add up to under 15 days are refused, and under 28 are rough" {
   (days, minutes_short, expected) =
-    each((15, 1, too_patchy("14.99")), (15, 0, rough), (28, 1, rough), (28, 0, "trusted"))
+    each((15, 1, too_little_watched("14.99")), (15, 0, rough), (28, 1, rough), (28, 0, "trusted"))
   week = half_hours(-27, -20) + [-20 * 1440]
   expect verdict(week + half_hours(7, days) + [days * 1440 - minutes_short]) == expected
 }
@@ -46,8 +46,8 @@ test "a stretch ends at a step of over 4 hours, and counts if it lasts 12" {
   // Each of 30 days has this many minutes of readings, which begin with the given step.
   (step, length, expected) = each(
     (240, 720, rough),
-    (241, 720, too_patchy("0.00")),
-    (240, 719, too_patchy("0.00")),
+    (241, 720, too_little_watched("0.00")),
+    (240, 719, too_little_watched("0.00")),
     (241, 961, rough),
   )
   one_day = [0] + List.filled_by((length - step) / 10, i => step + 10 * i) + [length]
@@ -74,7 +74,7 @@ test "readings are too sparse only if more than half of the steps are over 4 hou
   // The steps are 12 hours and 1 hour by turns.
   minutes = List.filled_by(122, i => i / 2 * 780 + i % 2 * 720)
   expect verdict(minutes) == too_sparse("12.00")
-  expect verdict(minutes[..121]) == too_patchy("0.00")
+  expect verdict(minutes[..121]) == too_little_watched("0.00")
 }
 
 test "sparse readings are refused after a short record, and before a poor fit" {
@@ -83,8 +83,8 @@ test "sparse readings are refused after a short record, and before a poor fit" {
   expect verdict(List.filled_by(200, i => i * 210), 1.0).ends_with("80%")
 }
 
-test "a patchy record is refused before a poor fit" {
-  expect verdict(half_hours(0, 6) + half_hours(10, 16), 1.0) == too_patchy("11.96")
+test "too few long stretches are refused before a poor fit" {
+  expect verdict(half_hours(0, 6) + half_hours(10, 16), 1.0) == too_little_watched("11.96")
 }
 
 // Judges a month of 1 m/s that runs up to 1970, and then these minutes and speeds.
@@ -122,9 +122,9 @@ test "the earliest spell of zeros is named, and not the longest" {
   expect verdict_after_month(flows) == stalled("1970-01-01T01:00:00Z")
 }
 
-test "zeros are refused after patchy stretches, and before a poor fit" {
+test "zeros are refused after too few long stretches, and before a poor fit" {
   visits = half_hours(0, 6) + half_hours(10, 16)
-  expect judge(measure(visits, _ => vec2(0.0, 0.0))) == too_patchy("11.96")
+  expect judge(measure(visits, _ => vec2(0.0, 0.0))) == too_little_watched("11.96")
   expect verdict_after_month(zeros(half_hours(0, 30))) == stalled("1970-01-01T00:00:00Z")
 }
 

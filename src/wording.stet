@@ -9,7 +9,7 @@ pub fn explain(drop: Dropped) -> Text {
   match drop.reason {
     :too_slow => "the record is shorter than one cycle, so it looks like the steady flow"
     :too_fast => "the readings are too far apart to follow it"
-    :hidden => "the readings are too few or too patchy to tell it from the rest of the fit"
+    :too_patchy => "the readings are too few or too patchy to tell it from the rest of the fit"
     :mistaken_for(rival) => "at the times of the readings, it can't be told from {rival.name}"
     :too_close(rival) => {
       days = days_to_separate(drop.rhythm.period, rival.period)

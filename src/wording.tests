@@ -11,7 +11,7 @@ test "the length of record that a note asks for is rounded up, so that it is eno
   expect explain(drop) == "too close to A (12.00 h). Separating them takes a record of {days} days"
 }
 
-test "a hidden rhythm is blamed on the readings" {
-  expect explain(Dropped { rhythm: Rhythm { name: "A", period: 12h }, reason: :hidden })
+test "the note for a patchy record blames the readings" {
+  expect explain(Dropped { rhythm: Rhythm { name: "A", period: 12h }, reason: :too_patchy })
     == "the readings are too few or too patchy to tell it from the rest of the fit"
 }

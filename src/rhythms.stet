@@ -33,6 +33,7 @@ fn can_separate(a: Period, b: Period, length: Duration) -> Bool {
   i128(length.micros()) * i128(difference) >= i128(a.micros()) * i128(b.micros())
 }
 
+// Why a rhythm is dropped. If several hold, it's given the first.
 pub type Reason =
   | too_slow              // It doesn't complete a cycle, so it looks like the steady flow.
   | too_fast              // It has two readings or fewer in a cycle.
@@ -73,12 +74,14 @@ pub fn choose(
   can_fit: fn([Rhythm]) -> Bool,
   could_mistake: fn(Rhythm, Rhythm) -> Bool,
 ) -> Choice {
+  // The record is enough for all that's fitted, with or without its strays.
   claim are_separate(result.fitted, sampling.length)
   claim are_separate(result.fitted, sampling.length_without_strays)
   claim every rhythm in result.fitted {
     can_follow(rhythm, sampling.length_without_strays, sampling.step)
   }
 
+  // Nothing that's fitted is too close to an earlier rhythm, even one that's dropped.
   claim every rhythm in result.fitted {
     is_apart_from_earlier(rhythm, listed, sampling.length)
       and is_apart_from_earlier(rhythm, listed, sampling.length_without_strays)
@@ -93,20 +96,20 @@ pub fn choose(
     }
   }
 
-  claim every drop in result.dropped {
-    if drop.reason is :mistaken_for(other) {
-      could_mistake(drop.rhythm, other) and any lost in result.dropped { lost.rhythm == other }
-    }
-  }
-
   // No rhythm goes missing, and none is made up.
   claim result.fitted.size + result.dropped.size == listed.size
   claim every rhythm in listed {
     result.fitted.has(rhythm) or any drop in result.dropped { drop.rhythm == rhythm }
   }
 
+  // Each reason is true, and any rhythm that it names is listed earlier.
   claim every drop in result.dropped { has_true_reason(drop, sampling.length, sampling.step) }
   claim every drop in result.dropped { gave_way_to_earlier(drop, listed) }
+  claim every drop in result.dropped {
+    if drop.reason is :mistaken_for(other) {
+      could_mistake(drop.rhythm, other) and any lost in result.dropped { lost.rhythm == other }
+    }
+  }
 
   var fitted = List<Rhythm>(), dropped = List<Dropped>()
   for at, rhythm in listed {
@@ -116,34 +119,52 @@ pub fn choose(
       fitted.has(one) or any drop in dropped { drop.rhythm == one }
     }
 
-    if objection(rhythm, listed[..at], fitted, sampling) is some(reason) {
-      dropped.push(Dropped { rhythm, reason })
-    } else if not can_fit((copy fitted) + [rhythm]) {
-      dropped.push(Dropped { rhythm, reason: :too_patchy })
-    } else if dropped.first_where(drop => could_mistake(rhythm, drop.rhythm)) is some(first) {
-      dropped.push(Dropped { rhythm, reason: :mistaken_for(first.rhythm) })
-    } else {
-      fitted.push(rhythm)
+    match reason_to_drop(rhythm, listed[..at], fitted, dropped, sampling, can_fit, could_mistake) {
+      some(reason) => dropped.push(Dropped { rhythm, reason })
+      none => fitted.push(rhythm)
     }
   }
 
   Choice { fitted, dropped }
 }
 
-fn objection(rhythm: Rhythm, earlier: [Rhythm], fitted: [Rhythm], sampling: Sampling) -> Reason? {
+// Returns the first of the five reasons that holds. Each earlier rhythm is fitted or dropped by
+// now.
+fn reason_to_drop(
+  rhythm: Rhythm,
+  earlier: [Rhythm],
+  fitted: [Rhythm],
+  dropped: [Dropped],
+  sampling: Sampling,
+  can_fit: fn([Rhythm]) -> Bool,
+  could_mistake: fn(Rhythm, Rhythm) -> Bool,
+) -> Reason? {
   if rhythm.period > sampling.length { return :too_slow }
   if rhythm.period <= sampling.step * 2 { return :too_fast }
 
-  if rival_of(rhythm, fitted, sampling.length) is some(rival) { return :too_close(rival) }
-  if rival_of(rhythm, earlier, sampling.length) is some(rival) { return :too_close(rival) }
+  // A rival that's fitted is named ahead of one that's dropped.
+  rival = rival_of(rhythm, fitted, sampling.length) else rival_of(rhythm, earlier, sampling.length)
+  if rival is some(close) { return :too_close(close) }
 
-  // Stray readings make a record longer, but do next to nothing to tell rhythms apart.
-  length = sampling.length_without_strays
-  if rhythm.period > length or rival_of(rhythm, earlier, length) is not none { return :too_patchy }
+  if relies_on_strays(rhythm, earlier, sampling) or not can_fit((copy fitted) + [rhythm]) {
+    return :too_patchy
+  }
+
+  if dropped.first_where(drop => could_mistake(rhythm, drop.rhythm)) is some(first) {
+    return :mistaken_for(first.rhythm)
+  }
 
   none
 }
 
+// Whether a rhythm would be too slow or too close without the record's stray readings. They make it
+// longer, but do next to nothing to tell rhythms apart.
+fn relies_on_strays(rhythm: Rhythm, earlier: [Rhythm], sampling: Sampling) -> Bool {
+  length = sampling.length_without_strays
+  rhythm.period > length or rival_of(rhythm, earlier, length) is not none
+}
+
+// Returns the first of `others` that a record of this length can't separate from `rhythm`.
 fn rival_of(rhythm: Rhythm, others: [Rhythm], length: Duration) -> Rhythm? {
   others.first_where(other => not can_separate(other.period, rhythm.period, length))
 }

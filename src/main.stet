@@ -8,9 +8,10 @@ import ./chart/page
 import ./forecast { Plan }
 import ./periods_file
 import ./power_curve
-import ./record { Convention, Speed }
+import ./readings_file { Convention }
 import ./report
 import ./sheet
+import ./speeds { Speed }
 import ./streams { AcrossTheTide }
 import ./survey { CannotKeep, NotListed, Settings, Survey }
 import ./trust { Refusal }
@@ -89,7 +90,7 @@ fn write(what: Str, text: Str, out: cli.File?) {
 }
 
 fn run(options: Options) {
-  measured = record.parse(
+  measured = readings_file.parse(
     read_input(options.readings, options.out),
     options.directions,
   ) catch sheet.Invalid(e) {

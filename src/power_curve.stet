@@ -1,7 +1,7 @@
 // What a real turbine makes from the flow that it stands in.
 import ./bearing { Vector }
-import ./record { Speed }
 import ./sheet { Invalid }
+import ./speeds { Speed, max_speed }
 
 const max_kilowatts = 100_000.0
 
@@ -20,7 +20,7 @@ fn parse_power(text: Str) -> Kilowatts? { Kilowatts.of(try text.to_float()) }
 pub fn parse(text: Str) -> PowerCurve {
   var rows = List<Row>()
   sheet.each_row(text, ["speed", "kw"], (line, cells) => {
-    speed = record.read_speed(cells[0], line)
+    speed = speeds.parse(cells[0], line, most: max_speed)
     if rows.last() is some(before) and speed <= before.speed {
       fail Invalid.at(line, "the speed must be above that of the row before")
     }

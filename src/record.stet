@@ -2,36 +2,15 @@
 import time
 import ./bearing { Bearing, Vector }
 import ./sheet { Invalid }
-
-// The limit for a power curve or an option.
-const max_speed = 50.0
-
-// A faster reading is taken to be a spike or a logger's code for a missing value, such as 9.99 or
-// 32.767, whose cube could decide the turbine's heading by itself.
-const max_reading_speed = 9.0
+import ./speeds { ReadingSpeed }
 
 // A gap counts toward a record's length if it's at most this many times as long as the time that
 // the readings cover on each side of it.
 const max_gap_ratio = 5
 
-pub type Speed = F64 where 0.0 <= it <= max_speed
-pub type ReadingSpeed = F64 where 0.0 <= it <= max_reading_speed
-
 pub data Reading { time: Moment, speed: ReadingSpeed, toward: Bearing }
 
 pub fn Reading.velocity(self) -> Vector { @toward.unit().scale(@speed) }
-
-// What a file's directions mean: where the water is going, or where it comes from, as for wind.
-pub type Convention = toward | from
-
-fn Convention.destination(self, direction: Bearing) -> Bearing {
-  claim result.angle_to(direction) == if self is :from { 1800 } else { 0 }
-
-  match self {
-    :toward => direction
-    :from => direction.opposite()
-  }
-}
 
 // Readings in order of time, no two of which were taken at once.
 pub type Record {
@@ -196,39 +175,4 @@ proof fn cover_is_bounded(steps: [Duration], longest: Int) {
   claim steps.sum(step => min(step.micros(), longest)) <= longest * steps.size
 
   if steps.size > 0 { cover_is_bounded(steps[..steps.size - 1], longest) }
-}
-
-// Loggers often leave out the offset, which is then UTC, and the seconds.
-fn parse_time(text: Str) -> Moment? {
-  time.parse(text) else time.parse("{text}Z") else parse_without_seconds(text)
-}
-
-fn parse_without_seconds(text: Str) -> Moment? {
-  up_to_minute = try text.slice(0, "2026-03-01T14:30".size)
-  rest = text[up_to_minute.size..]
-  if rest.starts_with(".") { return none }  // A fraction of a minute would become one of a second.
-
-  offset = if rest.is_empty() { "Z" } else { rest }
-  time.parse("{up_to_minute}:00{offset}")
-}
-
-pub fn read_speed(cell: Str, line: Int, most: Speed = max_speed) -> Speed {
-  claim if succeeds { result <= most }
-
-  if cell.to_float() is some(speed) and 0.0 <= speed <= most { return speed }
-  fail Invalid.at(line, "the speed must be from 0 to {most} metres a second")
-}
-
-pub fn parse(text: Str, convention: Convention) -> Record {
-  var readings = List<Reading>()
-  sheet.each_row(text, ["time", "speed", "direction"], (line, cells) => {
-    taken = parse_time(cells[0])
-      else fail Invalid.at(line, "the time must look like 2026-03-01T14:30:00Z")
-    speed = read_speed(cells[1], line, most: max_reading_speed)
-    direction = Bearing.read(cells[2])
-      else fail Invalid.at(line, "the direction must be from 0 to 360 degrees")
-    readings.push(Reading { time: taken, speed, toward: convention.destination(direction) })
-  })
-
-  Record(readings)
 }

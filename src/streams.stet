@@ -1,7 +1,8 @@
 // Sorts the readings into flood, ebb and slack.
 import vectors { vec2 }
 import ./bearing { Bearing, Vector, half_turn, north, quarter_turn }
-import ./record { Reading, Record, Speed }
+import ./record { Reading, Record }
+import ./speeds { Speed }
 
 // A rough bearing that's further than this from both ends of the tide's axis doesn't choose one.
 const max_rough_error = 800

@@ -3,8 +3,9 @@ import ./bearing { Bearing }
 import ./fit { Fit }
 import ./forecast { Forecast, Plan }
 import ./least_squares { Equations }
-import ./record { Record, Speed }
+import ./record { Record }
 import ./rhythms { Dropped, Rhythm }
+import ./speeds { Speed }
 import ./streams { Streams, flood_side }
 import ./trust
 import ./turbine { Energy }

@@ -1,6 +1,6 @@
 // These tests read the compass as a user would, by its rim and the speed that's written there.
-import ../record { ReadingSpeed }
 import ../samples
+import ../speeds { ReadingSpeed }
 import ./reader { Drawing, degrees_apart, degrees_on_page, leading_number }
 import ./sites { Tide, hourly_site, river_site, tidal_site, velocity }
 

@@ -2,7 +2,7 @@
 import server/scenarios { CommandResult, read_file, run_command, start_command, write_file }
 import ../bearing { Bearing }
 import ../main { TenthsOfHour, chart, periods, readings, readings_drawn, with_tool }
-import ../record
+import ../speeds { ReadingSpeed }
 
 test "each reading is in one dot, in one stream" with scenarios {
   with_tool(() => {
@@ -78,9 +78,8 @@ test "a river has no ebb, and a pond has no heading" with scenarios {
   })
 }
 
-test "any readings give a finite chart that shows them all" (
-  flows: List<(record.ReadingSpeed, Bearing)>,
-) with scenarios {
+test "any readings give a finite chart that shows them all" (flows: List<(ReadingSpeed, Bearing)>)
+    with scenarios {
   with_tool(() => {
     var rows = "time,speed,direction\n"
     for hour in 0..flows.size + 14 {

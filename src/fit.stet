@@ -4,6 +4,7 @@ import ./ellipse { Ellipse }
 import ./least_squares { Equations, phase }
 import ./record { Record }
 import ./rhythms { Dropped, Rhythm, Sampling }
+import ./strays { length_without_strays }
 
 pub data Fitted { rhythm: Rhythm, ellipse: Ellipse }
 pub data Fit { steady: Vector, fitted: List<Fitted>, dropped: List<Dropped> }
@@ -18,7 +19,7 @@ pub spec fn Fit.accounts_for(self, listed: [Rhythm]) -> Bool {
 // The record is enough for all that's fitted, even without its strays.
 pub spec fn Fit.is_supported_by(self, measured: Record) -> Bool {
   chosen = @fitted.map(one => one.rhythm)
-  length = measured.length_without_strays()
+  length = length_without_strays(measured)
   rhythms.are_separate(chosen, length)
     and every rhythm in chosen { rhythms.can_follow(rhythm, length, measured.usual_step()) }
 }
@@ -27,7 +28,7 @@ pub spec fn Fit.is_supported_by(self, measured: Record) -> Bool {
 pub spec fn Fit.is_close_to_no_earlier(self, measured: Record, listed: [Rhythm]) -> Bool {
   every rhythm in @fitted.map(one => one.rhythm) {
     rhythms.is_apart_from_earlier(rhythm, listed, measured.length())
-      and rhythms.is_apart_from_earlier(rhythm, listed, measured.length_without_strays())
+      and rhythms.is_apart_from_earlier(rhythm, listed, length_without_strays(measured))
   }
 }
 
@@ -73,7 +74,7 @@ pub fn Fit.new(measured: Record, listed: [Rhythm], keep: [Text] = []) -> Fit {
   equations = Equations(measured, ranked)
   sampling = Sampling {
     length: measured.length(),
-    length_without_strays: measured.length_without_strays(),
+    length_without_strays: length_without_strays(measured),
     step: measured.usual_step(),
   }
 

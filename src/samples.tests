@@ -19,6 +19,11 @@ pub fn reading(minute: Int, speed: F64, degrees: F64) -> Reading {
   Reading { time: Moment.epoch() + 1m * minute, speed, toward: Bearing.from_degrees(degrees) }
 }
 
+// A steady flow that's read at these minutes, for tests in which only the times matter.
+pub fn taken_at(minutes: [Int]) -> Record {
+  Record(minutes.map(minute => reading(minute, 1.0, 0.0)))
+}
+
 // Follows two fixed readings with one for each drawn speed, bearing and wait since the last.
 pub fn drawn_readings(flows: [(u8, u16, u8)]) -> List<Reading> {
   var readings: List<Reading> = [reading(0, 1.0, 20.0), reading(1, 0.5, 230.0)]

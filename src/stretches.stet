@@ -1,7 +1,7 @@
 // The stretches of a record, in which the meter watched the tide without a break.
 import ./record { Reading, Record }
 
-const longest_step = 4h
+const max_step_in_stretch = 4h
 
 // A shorter stretch misses part of the tide's cycle.
 pub const least_hours = 12
@@ -10,7 +10,7 @@ pub const least_hours = 12
 pub const stall_hours = 6
 
 fn ends_stretch(readings: [Reading], at: Int) -> Bool {
-  at == readings.size - 1 or readings[at + 1].time - readings[at].time > longest_step
+  at == readings.size - 1 or readings[at + 1].time - readings[at].time > max_step_in_stretch
 }
 
 // Adds up the stretches that are long enough, each from its first reading to its last.

@@ -2,6 +2,7 @@
 import time
 import ./fit { Fit }
 import ./record { Record }
+import ./strays { length_without_strays }
 import ./stretches { micros_watched, never_stalls }
 
 const day = 24h
@@ -20,7 +21,7 @@ pub type Refusal =
   | poor_fit(explained: F64)
 
 pub spec fn is_enough(measured: Record, found: Fit) -> Bool {
-  measured.length_without_strays() >= 360h
+  length_without_strays(measured) >= 360h
     and measured.usual_step() <= 4h
     and micros_watched(measured.readings) >= 360h.micros()
     and never_stalls(measured.readings)
@@ -31,11 +32,11 @@ pub fn Trust.new(measured: Record, found: Fit) -> Trust {
   claim succeeds == is_enough(measured, found)
   claim if succeeds {
     result.is_rough
-      == (measured.length_without_strays() < 672h
+      == (length_without_strays(measured) < 672h
         or micros_watched(measured.readings) < 672h.micros())
   }
 
-  length = measured.length_without_strays()
+  length = length_without_strays(measured)
   if length < day * least_days { fail Refusal.too_short(length, length < measured.length()) }
 
   step = measured.usual_step()

@@ -3,6 +3,7 @@ import math
 import ./bearing { Bearing, full_turn, half_turn, north }
 import ./headings { Amount, ByHeading }
 import ./record { Record }
+import ./spacing
 
 const seawater_density = 1025.0  // kg/m³
 
@@ -15,7 +16,7 @@ pub type Energy {
 
 pub fn Energy.new(measured: Record) -> Energy {
   // Adding up each bearing's energy first makes it cheap to try every heading.
-  hours = measured.hours_covered()
+  hours = spacing.hours_per_reading(measured.steps())
   var by_bearing = List.filled(full_turn, 0.0)
   for i, reading in measured.readings {
     kilowatts = 0.5 * seawater_density * reading.speed.powi(3) / 1000.0

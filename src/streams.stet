@@ -68,6 +68,7 @@ pub spec fn is_across(rough_flood: Bearing?, axis: Bearing?) -> Bool {
 // Returns the end of the tide's axis that the flood goes toward.
 pub fn flood_side(measured: Record, rough_flood: Bearing?) -> Bearing {
   claim if succeeds and rough_flood is some(given) { result.angle_to(given) <= 800 }
+  claim if succeeds and rough_flood is none { result.tenths < 1800 }
   claim fails == is_across(rough_flood, principal_axis(measured))
   claim if succeeds and principal_axis(measured) is some(end) { result.tenths % 1800 == end.tenths }
 

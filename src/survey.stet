@@ -32,19 +32,25 @@ pub type Survey {
   pub readonly measured: Record,
 }
 
+// The claims repeat those of the parts, so that the rules hold of what the chart is given. Their
+// groups are the rhythms, flood and ebb, the ideal turbine, the real one, and the whole survey.
 pub fn Survey.new(take measured: Record, listed: [Rhythm], settings: Settings) -> Survey {
-  // The rules hold of what the chart is given, and not just of the parts.
+  // The rhythms. Two that are too close to separate are never both fitted, and the record is enough
+  // for each that is, even without its strays.
   claim if succeeds {
     rhythms.are_separate(result.fit.fitted.map(one => one.rhythm), (old measured).length())
   }
 
   claim if succeeds { result.fit.is_supported_by(old measured) }
+
+  // None is fitted if it's too close to an earlier one, or could be mistaken for a dropped one.
   spec ranked = rhythms.ranked(listed, settings.keep)
   claim if succeeds { result.fit.is_close_to_no_earlier(old measured, ranked) }
   claim if succeeds {
     result.fit.mistakes_no_earlier(Equations(old measured, ranked), ranked)
   }
 
+  // Each is fitted, or dropped for a true reason, and each that --keep names is fitted.
   claim if succeeds { result.fit.accounts_for(listed) }
   claim if succeeds { result.fit.has_true_reasons(old measured, ranked) }
   claim if succeeds {
@@ -53,6 +59,7 @@ pub fn Survey.new(take measured: Record, listed: [Rhythm], settings: Settings) -
     }
   }
 
+  // Flood and ebb. Each reading is in exactly one stream, which goes by its speed and its bearing.
   claim if succeeds {
     is_permutation(
       result.streams.flood + result.streams.ebb + result.streams.slack,
@@ -60,6 +67,21 @@ pub fn Survey.new(take measured: Record, listed: [Rhythm], settings: Settings) -
     )
   }
 
+  claim if succeeds {
+    result.streams.are_split_by(result.floodward, settings.slack_speed)
+  }
+
+  // The flood goes toward an end of the tide's axis, within 80° of --flood or else eastward.
+  spec axis = streams.principal_axis(old measured)
+  claim if succeeds and axis is some(end) { result.floodward.tenths % 1800 == end.tenths }
+  claim if succeeds and settings.rough_flood is some(rough) {
+    result.floodward.angle_to(rough) <= 800
+  }
+
+  claim if succeeds and settings.rough_flood is none { result.floodward.tenths < 1800 }
+
+  // The ideal turbine. Without --turbine, no heading captures more energy than the one that's
+  // given, there is one unless the water is still, and there's no yield.
   claim if succeeds and settings.plan is none and result.heading is some(best) {
     every other: Bearing { result.energy.at(other) <= result.energy.at(best) }
   }
@@ -68,6 +90,8 @@ pub fn Survey.new(take measured: Record, listed: [Rhythm], settings: Settings) -
     (result.heading is none) == (result.energy.available == 0.0) and result.forecast is none
   }
 
+  // The real turbine. With --turbine, no heading yields more than the one that's given. The yield
+  // is for the user's curve and year, and from a record and a fit that are good enough.
   claim if succeeds and settings.plan is some(plan) {
     result.forecast is some(made)
       and result.heading == made.heading
@@ -76,24 +100,21 @@ pub fn Survey.new(take measured: Record, listed: [Rhythm], settings: Settings) -
       and trust.is_enough(old measured, result.fit)
   }
 
-  // There's no yield if most of the readings are over 4 hours apart.
+  // There's no yield if most of the readings are over 4 hours apart. `trust.is_enough` says so by
+  // `usual_step`, as the code does. This counts the steps, so it doesn't rest on that function.
   claim if succeeds and result.forecast is not none {
     2 * (old measured).steps().count(step => step > 4h) <= (old measured).steps().size
   }
 
+  // The whole survey. Either turbine's heading is given by its end on the flood's side.
   claim if succeeds and result.heading is some(best) { best.angle_to(result.floodward) <= 900 }
+
+  // The chart describes the record and the settings that its figures came from.
   claim if succeeds {
-    result.streams.are_split_by(result.floodward, settings.slack_speed)
+    identical(result.measured, old measured) and identical(result.settings, settings)
   }
 
-  claim if succeeds and settings.rough_flood is some(rough) {
-    result.floodward.angle_to(rough) <= 800
-  }
-
-  claim if succeeds and settings.rough_flood is none { result.floodward.tenths < 1800 }
-
-  // A rough bearing only chooses an end of the tide's axis, and is refused only if it can't.
-  spec axis = streams.principal_axis(old measured)
+  // It fails just for a --flood across the tide, a --keep that can't be met or an untrusted yield.
   spec fitting = Fit(old measured, listed, settings.keep)
   spec is_untrusted = settings.plan is not none and not trust.is_enough(old measured, fitting)
   spec cannot_keep = any name in settings.keep {
@@ -101,12 +122,6 @@ pub fn Survey.new(take measured: Record, listed: [Rhythm], settings: Settings) -
   }
 
   claim fails == (streams.is_across(settings.rough_flood, axis) or cannot_keep or is_untrusted)
-  claim if succeeds and axis is some(end) { result.floodward.tenths % 1800 == end.tenths }
-
-  // The chart describes the record and the settings that its figures came from.
-  claim if succeeds {
-    identical(result.measured, old measured) and identical(result.settings, settings)
-  }
 
   for name in settings.keep {
     if not listed.any(one => one.name == name) { fail NotListed { name } }

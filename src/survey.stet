@@ -2,13 +2,13 @@
 import ./bearing { Bearing }
 import ./fit { Fit }
 import ./forecast { Forecast, Plan }
+import ./ideal_turbine { Energy }
 import ./least_squares { Equations }
 import ./record { Record }
 import ./rhythms { Dropped, Rhythm }
 import ./speeds { Speed }
 import ./streams { Streams, flood_side }
 import ./trust
-import ./turbine { Energy }
 
 pub data Settings {
   rough_flood: Bearing?,

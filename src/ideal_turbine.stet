@@ -1,4 +1,5 @@
-// The energy that flows through a fixed, two-way turbine at each heading.
+// The energy that flows through an ideal turbine at each heading. It's fixed, works both ways and
+// has no power curve. The real one that --turbine describes is in forecast.stet.
 import math
 import ./bearing { Bearing, full_turn, half_turn, north }
 import ./headings { Amount, ByHeading }

@@ -3,8 +3,7 @@ import printf
 import time { YearMonth }
 import ./forecast { Forecast }
 import ./rhythms { Dropped }
-
-pub fn percent(share: F64) -> Text { "{(100.0 * share).to_fixed(1)}%" }
+import ./wording { percent }
 
 // Returns each figure's name and value.
 pub fn figures(made: Forecast) -> List<(Text, Text)> {

@@ -1,6 +1,10 @@
 // The words that the chart, the report and the messages share.
 import ./rhythms { Dropped, Period, Rhythm }
 
+pub fn percent(share: F64) -> Text { "{(100.0 * share).to_fixed(1)}%" }
+
+pub fn days(length: Duration) -> Text { (length.float_seconds() / 86_400.0).to_fixed(2) }
+
 pub fn name_and_period(rhythm: Rhythm) -> Text {
   "{rhythm.name} ({(rhythm.period.float_seconds() / 3600.0).to_fixed(2)} h)"
 }
@@ -12,9 +16,9 @@ pub fn explain(drop: Dropped) -> Text {
     :too_patchy => "the readings are too few or too patchy to tell it from the rest of the fit"
     :mistaken_for(rival) => "at the times of the readings, it can't be told from {rival.name}"
     :too_close(rival) => {
-      days = days_to_separate(drop.rhythm.period, rival.period)
+      needed = days_to_separate(drop.rhythm.period, rival.period)
         else return "it has the same period as {rival.name}"
-      enough_days = ((days * 10.0).ceil() / 10.0).to_fixed(1)
+      enough_days = ((needed * 10.0).ceil() / 10.0).to_fixed(1)
       "too close to {name_and_period(rival)}. Separating them takes a record of {enough_days} days"
     }
   }

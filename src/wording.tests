@@ -5,10 +5,11 @@ test "two periods take as long to separate as one takes to gain a cycle, if it e
 
 test "the length of record that a note asks for is rounded up, so that it is enough" {
   // These take 1.357 days, exactly 1.7, and 1.045.
-  (hours, days) = each((19, "1.4"), (17, "1.7"), (23, "1.1"))
+  (hours, needed) = each((19, "1.4"), (17, "1.7"), (23, "1.1"))
   rival = Rhythm { name: "A", period: 12h }
   drop = Dropped { rhythm: Rhythm { name: "B", period: 1h * hours }, reason: :too_close(rival) }
-  expect explain(drop) == "too close to A (12.00 h). Separating them takes a record of {days} days"
+  expect explain(drop)
+    == "too close to A (12.00 h). Separating them takes a record of {needed} days"
 }
 
 test "the note for a patchy record blames the readings" {

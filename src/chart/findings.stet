@@ -4,16 +4,13 @@ import vectors { vec2 }
 import ../bearing { Bearing, angle_text }
 import ../forecast { Forecast }
 import ../record { Record }
-import ../report { percent }
 import ../streams { Stream, misalignment }
 import ../survey { Survey }
+import ../wording { days, percent }
+import ./panels { column_width, padding }
 import ./svg { Point }
 
-const panel_width = 312.0
-pub const padding = 20.0
-pub const text_width = panel_width - 2.0 * padding
-
-pub fn days(length: Duration) -> Text { (length.float_seconds() / 86_400.0).to_fixed(2) }
+const panel_width = column_width + 2.0 * padding
 
 // Plots each heading's share, with the best in the middle, and leaves `at` below the caption.
 fn heading_curve(
@@ -23,7 +20,7 @@ fn heading_curve(
   share_at: fn(Bearing) -> F64,
 ) -> Html {
   corner = at + vec2(34.0, 8.0)
-  size = vec2(text_width - 34.0, 140.0)
+  size = vec2(column_width - 34.0, 140.0)
   origin = corner + vec2(size.x / 2.0, size.y)
   per_unit = vec2(size.x / 180.0, -size.y)
   var out: Html = ""
@@ -49,7 +46,7 @@ fn heading_curve(
   out.add(svg.circle("solid turbine", curve[90], 4.0))
   out.add(svg.polygon("tint turbine", curve + [corner + size, corner + vec2(0.0, size.y)]))
   at.y += 186.0
-  out.add(svg.paragraph("muted", edit at, text_width, caption))
+  out.add(panels.paragraph("muted", edit at, caption))
   out
 }
 
@@ -59,7 +56,7 @@ fn note_on_gaps(measured: Record, edit at: Point) -> Html {
   if covered == whole { return "" }
 
   note = "Gaps are left out, so that energy is for {covered} of the {whole} days."
-  svg.paragraph("warning", edit at, text_width, note)
+  panels.paragraph("warning", edit at, note)
 }
 
 fn both_ends(best: Bearing, edit at: Point) -> Html {
@@ -68,45 +65,48 @@ fn both_ends(best: Bearing, edit at: Point) -> Html {
   out
 }
 
-pub fn warning(made: Forecast, edit at: Point) -> Html {
-  words = made.trust.warning() else return ""
-  svg.paragraph("warning", edit at, text_width, "Warning: {words}.")
-}
-
 fn best_for_yield(made: Forecast, edit at: Point) -> Html {
   best = made.heading else {
     note = "None: this turbine would yield nothing in {made.plan.year}."
-    return Html.join([svg.paragraph("warning", edit at, text_width, note), warning(made, edit at)])
+    return Html.join([
+      panels.paragraph("warning", edit at, note),
+      panels.yield_warning(made.trust, edit at),
+    ])
   }
 
   total = made.production.total()
   summary = "On this axis, this turbine would yield {total.to_fixed(1)} MWh in {made.plan.year}."
   caption = "Share of the best yield at each heading"
   var out = both_ends(best, edit at)
-  out.add(svg.paragraph("", edit at, text_width, summary))
-  out.add(warning(made, edit at))
+  out.add(panels.paragraph("", edit at, summary))
+  out.add(panels.yield_warning(made.trust, edit at))
   out.add(heading_curve(best, caption, edit at, heading => made.yields.at(heading) / total))
   out
 }
 
-fn best_heading(site: Survey, edit at: Point) -> Html {
-  if site.forecast is some(made) { return best_for_yield(made, edit at) }
-
-  best = site.heading
-    else return svg.paragraph("warning", edit at, text_width, "None: the water never moves.")
+fn best_for_energy(site: Survey, edit at: Point) -> Html {
+  best =
+    site.heading else return panels.paragraph("warning", edit at, "None: the water never moves.")
 
   var out = both_ends(best, edit at)
   captured = site.energy.at(best)
   summary = "On this axis, {captured.to_fixed(1)} kWh flowed through each m² of a two-way rotor. "
     + "That's {percent(captured / site.energy.available)} of what it would get by turning to face "
     + "the flow."
-  out.add(svg.paragraph("", edit at, text_width, summary))
+  out.add(panels.paragraph("", edit at, summary))
   out.add(note_on_gaps(site.measured, edit at))
   out.add(heading_curve(best, "Share of the energy at each heading", edit at, heading => {
     site.energy.at(heading) / site.energy.available
   }))
 
   out
+}
+
+fn best_heading(site: Survey, edit at: Point) -> Html {
+  match site.forecast {
+    none => best_for_energy(site, edit at)
+    some(made) => best_for_yield(made, edit at)
+  }
 }
 
 fn stream_figures(site: Survey, stream: Stream, edit at: Point) -> Html {
@@ -119,7 +119,7 @@ fn stream_figures(site: Survey, stream: Stream, edit at: Point) -> Html {
     "No {stream.name} was measured"
   }
 
-  var out = svg.paragraph("strong {stream.name}", edit at, text_width, headline)
+  var out = panels.paragraph("strong {stream.name}", edit at, headline)
 
   share = F64(readings.size) / F64(site.measured.readings.size)
   var figures = "{readings.size.with_noun("reading", "readings")} ({percent(share)})"
@@ -127,7 +127,7 @@ fn stream_figures(site: Survey, stream: Stream, edit at: Point) -> Html {
     figures.add(", peak {fastest.speed.to_fixed(2)} m/s")
   }
 
-  out.add(svg.paragraph("", edit at, text_width, figures))
+  out.add(panels.paragraph("", edit at, figures))
   at.y += 14.0
   out
 }
@@ -137,35 +137,26 @@ fn flood_and_ebb(site: Survey, edit at: Point) -> Html {
   if site.streams.direction(:flood) is some(flood) and site.streams.direction(:ebb) is some(ebb) {
     off = angle_text(misalignment(flood, ebb).abs())
     apart = angle_text(flood.angle_to(ebb))
-    out.add(svg.paragraph("strong", edit at, text_width, "{off} from opposite"))
-    out.add(svg.paragraph("", edit at, text_width, "Flood and ebb are {apart} apart."))
+    out.add(panels.paragraph("strong", edit at, "{off} from opposite"))
+    out.add(panels.paragraph("", edit at, "Flood and ebb are {apart} apart."))
   }
 
   if site.settings.rough_flood is none {
     side = if site.floodward == bearing.north { "northward" } else { "eastward" }
     note = "The flood is assumed to be the {side} stream. Use --flood to say which it is."
     at.y += 10.0
-    out.add(svg.paragraph("warning", edit at, text_width, note))
+    out.add(panels.paragraph("warning", edit at, note))
   }
 
   out
 }
 
-// Draws a panel as tall as what `fill` writes in it, and leaves `corner` below it.
-fn panel(edit corner: Point, title: Str, fill: fn(edit Point) -> Html) -> Html {
-  var at = corner + vec2(padding, 60.0)
-  contents = fill(edit at)
-  var out = svg.panel(corner, vec2(panel_width, at.y - corner.y))
-  out.add(svg.text("strong", corner + vec2(padding, 30.0), title))
-  out.add(contents)
-  corner.y = at.y + 12.0
-  out
-}
-
 pub fn draw(site: Survey, top_right: Point) -> Html {
   var corner = top_right - vec2(panel_width, 0.0)
-  var out =
-    panel(edit corner, "Best heading for a fixed turbine", (edit at) => best_heading(site, edit at))
-  out.add(panel(edit corner, "The readings", (edit at) => flood_and_ebb(site, edit at)))
+  title = "Best heading for a fixed turbine"
+  var out = panels.draw(edit corner, panel_width, title, (edit at) => best_heading(site, edit at))
+  out.add(
+    panels.draw(edit corner, panel_width, "The readings", (edit at) => flood_and_ebb(site, edit at))
+  )
   out
 }

@@ -6,7 +6,7 @@ import ../forecast { Forecast }
 import ../production { Production }
 import ../report
 import ../rhythms { Dropped }
-import ./findings { padding, text_width }
+import ./panels { column_width, padding }
 import ./svg { Point }
 
 const tallest_bar = 130.0
@@ -30,26 +30,27 @@ fn bars(produced: Production, origin: Point, width: F64) -> Html {
   out
 }
 
-// Draws from `corner` downward, and leaves `corner` below what it drew.
-pub fn draw(made: Forecast, dropped: [Dropped], edit corner: Point, width: F64) -> Html {
-  title = "This turbine in {made.plan.year}"
-  var contents = svg.text("strong", corner + vec2(padding, 30.0), title)
-  var at = corner + vec2(padding, 60.0)
+fn figures(made: Forecast, dropped: [Dropped], edit at: Point) -> Html {
+  var out: Html = ""
   for (name, value) in report.figures(made) + [("dropped", report.names(dropped))] {
-    contents.add(svg.paragraph("", edit at, text_width, "{name}: {value}"))
+    out.add(panels.paragraph("", edit at, "{name}: {value}"))
     at.y += 4.0
   }
 
-  contents.add(findings.warning(made, edit at))
-
-  left = text_width + 3.0 * padding
-  origin = corner + vec2(left, 66.0 + tallest_bar)
-  contents.add(svg.text("strong", corner + vec2(left, 30.0), "Each month's yield, in MWh"))
-  contents.add(bars(made.production, origin, width - left - padding))
-
-  bottom = max(at.y, origin.y + 36.0)
-  var out = svg.panel(corner, vec2(width, bottom - corner.y))
-  out.add(contents)
-  corner.y = bottom + 12.0
+  out.add(panels.yield_warning(made.trust, edit at))
   out
+}
+
+// Draws from `corner` downward, and leaves `corner` below what it drew.
+pub fn draw(made: Forecast, dropped: [Dropped], edit corner: Point, width: F64) -> Html {
+  left = column_width + 2.0 * padding
+  second_column = corner + vec2(left, 0.0)
+  origin = second_column + vec2(padding, 66.0 + tallest_bar)
+  panels.draw(edit corner, width, "This turbine in {made.plan.year}", (edit at) => {
+    var out = figures(made, dropped, edit at)
+    out.add(panels.title(second_column, "Each month's yield, in MWh"))
+    out.add(bars(made.production, origin, width - left - 2.0 * padding))
+    at.y = max(at.y, origin.y + 36.0)
+    out
+  })
 }

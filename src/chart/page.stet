@@ -4,6 +4,7 @@ import time
 import vectors { vec2 }
 import ../record { Record }
 import ../survey { Survey }
+import ../wording
 import ./cards
 import ./compass
 import ./findings
@@ -15,7 +16,7 @@ const width = 1240
 const style: Html = embed "style.html"
 
 fn subtitle(measured: Record) -> Text {
-  days = findings.days(measured.length())
+  days = wording.days(measured.length())
   "{measured.readings.size.with_commas()} readings over {days} days, "
     + "from {time.date(measured.start())} to {time.date(measured.end())} UTC. "
     + "Bearings show where the water is going, clockwise from north."

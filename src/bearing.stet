@@ -16,8 +16,11 @@ pub type Bearing { pub readonly tenths: Tenths }
 
 pub const north = Bearing { tenths: 0 }
 
+// Returns the degrees without their sign, as in "057.9".
+pub fn Bearing.digits(self) -> Text { "{(@tenths / 10).zero_pad(3)}.{@tenths % 10}" }
+
 pub Bearing is Shown {
-  fn text(self) -> Text { "{(@tenths / 10).zero_pad(3)}.{@tenths % 10}°" }
+  fn text(self) -> Text { "{@digits()}°" }
 }
 
 pub fn angle_text(tenths: Size) -> Text { "{tenths / 10}.{tenths % 10}°" }

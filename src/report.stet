@@ -5,27 +5,29 @@ import ./forecast { Forecast }
 import ./rhythms { Dropped }
 import ./wording { percent }
 
-// Returns each figure's name and value.
-pub fn figures(made: Forecast) -> List<(Text, Text)> {
-  [
-    ("heading", made.heading.map(best => "{best}") else "none"),
-    ("yield", "{made.production.total().to_fixed(1)} MWh"),
-    ("capacity factor", percent(made.capacity_factor())),
-    ("generating", percent(made.production.share_generating())),
-    ("longest lull", "{made.production.longest_lull_minutes()} minutes"),
-    ("fit explains", percent(made.trust.explained)),
-  ]
-}
-
-pub fn names(dropped: [Dropped]) -> Text {
+fn names(dropped: [Dropped]) -> Text {
   if dropped.is_empty() { return "none" }
   dropped.map(drop => printf.replace_control_chars(drop.rhythm.name)).join(", ")
 }
 
+// Returns a line for each figure. The heading has a degree sign on the chart, but not in the
+// report.
+pub fn figures(made: Forecast, dropped: [Dropped], degree_sign: Str) -> List<Text> {
+  heading = made.heading.map(best => "{best.digits()}{degree_sign}") else "none"
+  [
+    "heading: {heading}",
+    "yield: {made.production.total().to_fixed(1)} MWh",
+    "capacity factor: {percent(made.capacity_factor())}",
+    "generating: {percent(made.production.share_generating())}",
+    "longest lull: {made.production.longest_lull_minutes()} minutes",
+    "fit explains: {percent(made.trust.explained)}",
+    "dropped: {names(dropped)}",
+  ]
+}
+
 pub fn write(made: Forecast, dropped: [Dropped]) -> Text {
   var out = ""
-  for (name, value) in figures(made) { out.add("{name}: {value.trim_suffix("°")}\n") }
-  out.add("dropped: {names(dropped)}\n")
+  for line in figures(made, dropped, degree_sign: "") { out.add("{line}\n") }
   if made.trust.warning() is some(words) { out.add("warning: {words}\n") }
 
   for month in 1..=12 {

@@ -32,8 +32,8 @@ fn bars(produced: Production, origin: Point, width: F64) -> Html {
 
 fn figures(made: Forecast, dropped: [Dropped], edit at: Point) -> Html {
   var out: Html = ""
-  for (name, value) in report.figures(made) + [("dropped", report.names(dropped))] {
-    out.add(panels.paragraph("", edit at, "{name}: {value}"))
+  for line in report.figures(made, dropped, degree_sign: "°") {
+    out.add(panels.paragraph("", edit at, line))
     at.y += 4.0
   }
 

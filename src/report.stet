@@ -10,8 +10,7 @@ fn names(dropped: [Dropped]) -> Text {
   dropped.map(drop => printf.replace_control_chars(drop.rhythm.name)).join(", ")
 }
 
-// Returns a line for each figure. The heading has a degree sign on the chart, but not in the
-// report.
+// Returns a line for each figure. Only the chart gives the heading a degree sign.
 pub fn figures(made: Forecast, dropped: [Dropped], degree_sign: Str) -> List<Text> {
   heading = made.heading.map(best => "{best.digits()}{degree_sign}") else "none"
   [

@@ -15,7 +15,7 @@ pub fn median(steps: [Duration]) -> Duration {
 
   sorted = steps.sorted()
   middle = (sorted.size - 1) / 2
-  proof rank_in_sorted(sorted, middle)
+  proof rank_in_sorted(sorted, middle)  // This is why at most half lie on either side.
   sorted[middle]
 }
 

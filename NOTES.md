@@ -52,9 +52,8 @@ None.
 - A rhythm is too patchy if, at the times of the readings and with their weights, fitting it would
   make any part of the fit more than ten times as sensitive to noise (in variance) as an even record
   would. So is one that's too slow or too close only without the gaps that don't count.
-- The reason given is the first that holds of too slow, too fast, too close, too patchy, and mistaken
-  for a dropped rhythm. For too close, the chart names the first such rhythm that's fitted, or else
-  the first that's dropped. For the last reason, it names the first, whatever that one was dropped for.
+- If a rhythm is too close to several, the chart names the first that's fitted, or else the first
+  that's dropped. If it could be mistaken for several, it names the first, whatever that was dropped for.
 - If all the rhythms are dropped, and `--keep` names none, the rest is still drawn.
 
 ### Flood and ebb
